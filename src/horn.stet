@@ -1,0 +1,83 @@
+// How the horn moves, whatever wood is in its way. The player knows all that is in this module.
+
+pub const slot_count = 8
+pub const max_layers = 12
+
+// One of the places around the horn where a ridge or a notch can be.
+pub type Slot = Int where 0 <= it < slot_count
+
+// A layer of wood, counted from 0 at the bark.
+pub type Layer = Int where 0 <= it < max_layers
+
+// A number of layers, counted from the bark.
+pub type Reach = Int where 0 <= it <= max_layers
+
+pub type Move = pull | push | left | right
+
+pub table opposite(move: Move) -> Move {
+  :pull  => :push
+  :push  => :pull
+  :left  => :right
+  :right => :left
+}
+
+// All that a move can change.
+pub data Pose {
+  reach: Reach,                                 // how many layers the horn is in
+  twist: Slot = 0,                              // how far the horn has turned to the right
+  turns: [Slot; max_layers] = [0; max_layers],  // how far each layer has turned to the right
+}
+
+pub fn Pose.is_free(self) -> Bool { @reach == 0 }
+
+// The parts of a puzzle that aren't hidden.
+pub data Shape {
+  // The horn from its tip back, in lengths of one layer. Each length has at most one ridge.
+  ridges: List<Slot?>,
+  layer_count: Reach,
+  is_loose: [Bool; max_layers],
+}
+
+// Returns the slot that's `steps` to the right of this one, around the circle.
+pub fn turned(slot: Slot, steps: Int) -> Slot {
+  require -slot_count < steps < slot_count
+
+  (slot + steps).floor_mod(slot_count)
+}
+
+// Returns the ridge that's in this layer, by its slot on the untwisted horn.
+pub fn Shape.ridge_in(self, pose: Pose, layer: Layer) -> Slot? {
+  try @ridges.get(pose.reach - 1 - layer)
+}
+
+// Returns the slot of this layer that a ridge takes up. Slots of a layer turn with that layer.
+pub fn Shape.slot_taken(self, pose: Pose, layer: Layer) -> Slot? {
+  ridge = try @ridge_in(pose, layer)
+  turned(turned(ridge, pose.twist), -pose.turns[layer])
+}
+
+pub fn Shape.carries(self, pose: Pose, layer: Layer) -> Bool {
+  @is_loose[layer] and @ridge_in(pose, layer) is not none
+}
+
+fn Shape.twisted(self, pose: Pose, steps: Int) -> Pose {
+  require steps == 1 or steps == -1
+
+  var turns = pose.turns
+  for layer in 0..max_layers {
+    if @carries(pose, layer) { turns[layer] = turned(turns[layer], steps) }
+  }
+
+  Pose { reach: pose.reach, twist: turned(pose.twist, steps), turns }
+}
+
+// Returns where a move would lead if every ridge had room. Returns none at either end of the
+// horn's travel: it's already free, or its tip is against the heartwood behind the last layer.
+pub fn Shape.moved(self, pose: Pose, move: Move) -> Pose? {
+  match move {
+    :pull => if pose.is_free() { none } else { Pose { ..pose, reach: pose.reach - 1 } }
+    :push => if pose.reach >= @layer_count { none } else { Pose { ..pose, reach: pose.reach + 1 } }
+    :left => @twisted(pose, -1)
+    :right => @twisted(pose, 1)
+  }
+}
