@@ -1,5 +1,6 @@
-// Small oaks that are drawn by hand, for the tests.
-import ./horn { Slot, max_layers, slot_count }
+// Small oaks for the tests.
+import random
+import ./horn { Pose, Slot, max_layers, slot_count }
 import ./oak { Oak }
 
 // Each row is a layer, from the bark down, with . for a notch and # for wood. A row that ends in ~
@@ -20,4 +21,18 @@ pub fn detour_oak() -> Oak { drawn_oak([0], ["##.#####", ".#.#####", "...#####"]
 // From a reach of 3, one ridge is in the bark, and the tip's ridge is below a loose layer.
 pub fn loose_oak() -> Oak {
   drawn_oak([0, none, 4], ["#.#...##", ".#######~", "..######"])
+}
+
+pub const random_start = Pose { reach: 4 }
+
+// Returns an oak that random_start fits, and that may have no way out.
+pub fn random_oak(edit rng: random.Rng) -> Oak {
+  var oak = drawn_oak([0, none, rng.below(8), rng.below(8)], List.filled(5, "########"))
+  for layer in 0..5 {
+    oak.shape.is_loose[layer] = rng.chance(0.25)
+    for slot in 0..slot_count { oak.notches[layer][slot] = rng.chance(0.65) }
+    if oak.shape.slot_taken(random_start, layer) is some(slot) { oak.notches[layer][slot] = true }
+  }
+
+  oak
 }
