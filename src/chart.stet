@@ -24,6 +24,14 @@ pub spec fn Chart.is_true_of(self, oak: Oak) -> Bool {
   }
 }
 
+pub spec fn Chart.keeps(self, earlier: Chart) -> Bool {
+  every layer in 0..max_layers {
+    every slot in 0..slot_count {
+      earlier.marks[layer][slot] is :unknown or earlier.marks[layer][slot] == @marks[layer][slot]
+    }
+  }
+}
+
 // Returns the chart of a horn that's at rest: each ridge that's in a layer is in a notch.
 pub fn Chart.new(shape: Shape, start: Pose) -> Chart {
   claim every oak: Oak {

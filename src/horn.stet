@@ -81,3 +81,11 @@ pub fn Shape.moved(self, pose: Pose, move: Move) -> Pose? {
     :right => @twisted(pose, 1)
   }
 }
+
+pub proof fn opposite_returns(shape: Shape, pose: Pose, move: Move) {
+  require pose.reach <= shape.layer_count
+
+  claim if shape.moved(pose, move) is some(next) { shape.moved(next, opposite(move)) == pose } by {
+    cases move
+  }
+}

@@ -32,8 +32,20 @@ pub fn Oak.resisting_layer(self, pose: Pose) -> Layer? {
   none
 }
 
+// Whether this is how the move would feel in this oak.
+pub spec fn Oak.feels(self, pose: Pose, move: Move, feel: Feel) -> Bool {
+  next = @shape.moved(pose, move) else return feel is :end_of_travel
+  match feel {
+    :gave => every layer in 0..max_layers { @has_room(next, layer) }
+    :resisted(layer) => not @has_room(next, layer)
+      and every above in 0..layer { @has_room(next, above) }
+    :end_of_travel => false
+  }
+}
+
 pub fn Oak.attempt(self, edit pose: Pose, move: Move) -> Feel {
   spec target = @shape.moved(old pose, move)
+  claim @feels(old pose, move, result)
   claim if @fits(old pose) { (result is :gave) == (target is some(next) and @fits(next)) }
   claim if result is :gave { target == pose } else { pose == old pose }
   claim if @fits(old pose) { @fits(pose) }

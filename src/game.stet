@@ -1,0 +1,132 @@
+// One attempt to free the unicorn: the oak, where the horn is, and what the player has learned.
+import ./chart { Chart }
+import ./horn { Move, Pose, Shape, opposite }
+import ./oak { Feel, Oak }
+import ./puzzle { Puzzle }
+import ./route
+
+pub type Game {
+  puzzle: Puzzle,  // This is private, so that the screen can't give the notches away.
+  pub readonly pose: Pose,
+  pub readonly chart: Chart,
+  pub readonly trail: List<Move> = [],  // the moves that led here, less those that were undone
+  pub readonly bumps: Int = 0,
+  pub readonly hints: Int = 0,
+}
+  claim @puzzle.oak.fits(@pose)
+  claim @chart.is_true_of(@puzzle.oak)
+  claim retraces(@puzzle.oak, @pose, @trail, @puzzle.start)
+
+// Reversing the trail, from its last move to its first, succeeds and ends at the start.
+spec fn retraces(oak: Oak, pose: Pose, trail: [Move], start: Pose) -> Bool {
+  last = trail.last() else return pose == start
+  oak.shape.moved(pose, opposite(last)) is some(before)
+    and oak.fits(before)
+    and retraces(oak, before, trail[..trail.size - 1], start)
+}
+
+proof fn trail_grows(puzzle: Puzzle, pose: Pose, trail: [Move], move: Move, next: Pose) {
+  require puzzle.oak.fits(pose), puzzle.oak.shape.moved(pose, move) == next
+  require retraces(puzzle.oak, pose, trail, puzzle.start)
+
+  claim retraces(puzzle.oak, next, trail + [move], puzzle.start)
+
+  horn.opposite_returns(puzzle.oak.shape, pose, move)
+}
+
+pub fn Game.new(take puzzle: Puzzle) -> Game {
+  claim every other: Oak {
+    if other.shape == puzzle.oak.shape and other.fits(puzzle.start) {
+      result.chart.is_true_of(other)
+    }
+  }
+
+  Game { puzzle, pose: puzzle.start, chart: Chart(puzzle.oak.shape, puzzle.start) }
+}
+
+pub fn Game.shape(self) -> read Shape { @puzzle.oak.shape }
+
+pub fn Game.fewest_moves(self) -> Int { @puzzle.way_out.size }
+
+pub fn Game.attempt(edit self, move: Move) -> Feel {
+  claim @puzzle == old @puzzle and @puzzle.oak.feels(old @pose, move, result)
+  claim if result is :gave { @shape().moved(old @pose, move) == @pose } else { @pose == old @pose }
+  claim @chart.keeps(old @chart)
+
+  // The chart rules out no oak that would have felt the same.
+  claim every other: Oak {
+    if other.shape == @shape()
+        and (old @chart).is_true_of(other)
+        and other.feels(old @pose, move, result) {
+      @chart.is_true_of(other)
+    }
+  }
+
+  shape = @puzzle.oak.shape
+  tried = shape.moved(@pose, move) else return :end_of_travel
+  feel = @puzzle.oak.attempt(edit @pose, move)
+  if feel is :resisted(layer) {
+    @chart.record(shape, tried, layer)
+    @bumps += 1
+  } else {
+    @chart.record(shape, tried, none)
+    proof trail_grows(@puzzle, old @pose, @trail, move, @pose)
+    @trail.push(move)
+  }
+
+  feel
+}
+
+// Reverses the last move of the trail, and returns the move that did so.
+pub fn Game.undo(edit self) -> Move? {
+  claim never panics
+  claim @puzzle == old @puzzle and @chart == old @chart
+  claim match (old @trail).last() {
+    some(last) => result == opposite(last) and @shape().moved(old @pose, opposite(last)) == @pose
+    none => result is none and @pose == old @pose
+  }
+
+  back = opposite(try @trail.pop())
+  if @puzzle.oak.attempt(edit @pose, back) is not :gave { panic("every move can be reversed") }
+  back
+}
+
+// Puts the horn and the loose layers back as they began, and keeps the chart.
+pub fn Game.restart(edit self) {
+  claim @puzzle == old @puzzle and @chart == old @chart and @pose == @puzzle.start
+
+  @pose = @puzzle.start
+  @trail.clear()
+}
+
+// Returns a shortest way out from here.
+pub fn Game.hint(edit self) -> List<Move> {
+  claim route.leads_out(@puzzle.oak, @pose, result)
+  claim identical(self, Game { ..old self, hints: @hints })
+
+  @hints += 1
+  route.shortest(@puzzle.oak, @pose) else panic("the search missed a way out")
+}
+
+// Goes back along the trail, and then takes the way out from the start.
+spec fn escape(trail: [Move], way_out: [Move]) -> [Move] {
+  last = trail.last() else return way_out
+  [opposite(last)] + escape(trail[..trail.size - 1], way_out)
+}
+
+proof fn escape_leads_out(puzzle: Puzzle, pose: Pose, trail: [Move]) {
+  require retraces(puzzle.oak, pose, trail, puzzle.start)
+
+  claim route.leads_out(puzzle.oak, pose, escape(trail, puzzle.way_out))
+
+  if trail.last() is some(last) and puzzle.oak.shape.moved(pose, opposite(last)) is some(before) {
+    escape_leads_out(puzzle, before, trail[..trail.size - 1])
+  }
+}
+
+// Whatever the player has done, there's still a way out.
+pub proof fn is_never_trapped(game: Game) {
+  claim route.leads_out(game.puzzle.oak, game.pose, escape(game.trail, game.puzzle.way_out))
+
+  escape_leads_out(game.puzzle, game.pose, game.trail)
+}
