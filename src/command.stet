@@ -1,0 +1,68 @@
+// Reads a line that the player typed.
+import ./horn { Move }
+import ./puzzle { Age }
+
+pub type Command =
+  | moves(List<Move>)
+  | hint
+  | undo
+  | restart
+  | chart
+  | new(age: Age?, number: Size?)
+  | help
+  | quit
+
+pub table Mistake | advice: Str {
+  unknown_word    | "That isn't a command. Try pull, push, left, right, hint or help."
+  bad_new         | "After new may come an age (young, old or ancient) and then a number, as in: new old 7"
+}
+
+pub fn parse(line: Str) -> Command {
+  lower = line.lower_ascii()
+  words = lower.words().list()
+  match words {
+    [] | ["chart"] | ["c"] => :chart
+    ["hint"] | ["h"] => :hint
+    ["undo"] | ["u"] => :undo
+    ["restart"] => :restart
+    ["help"] | ["?"] => :help
+    ["quit"] | ["q"] => :quit
+    ["new", ..] => parse_new(words[1..]) else fail Mistake.bad_new
+    else => :moves(parse_moves(words) else fail Mistake.unknown_word)
+  }
+}
+
+fn parse_new(words: [Str]) -> Command? {
+  match words {
+    [] => :new(none, none)
+    [word] if Age.from_name(word) is some(age) => :new(age, none)
+    [number] => :new(none, try parse_number(number))
+    [age, number] => :new(try Age.from_name(age), try parse_number(number))
+    else => none
+  }
+}
+
+fn parse_number(word: Str) -> Size? { Size.of(try word.parse_digits(10)) }
+
+fn parse_moves(words: [Str]) -> List<Move>? {
+  var moves = List<Move>()
+  for at, word in words {
+    if word == "twist" and words.get(at + 1) is some("left" | "right") { continue }
+    if Move.from_name(word) is some(move) {
+      moves.push(move)
+    } else {
+      for key in word.bytes { moves.push(try move_for_key(key)) }
+    }
+  }
+
+  moves
+}
+
+// The keys point the way that the ridges move on the chart.
+table move_for_key(key: u8) -> Move? {
+  'w'  => :pull
+  's'  => :push
+  'a'  => :left
+  'd'  => :right
+  else => none
+}

@@ -1,0 +1,27 @@
+test parse {
+  "pull"                => :moves([:pull])
+  "  Twist LEFT\tpush " => :moves([:left, :push])
+  "wsad right"          => :moves([:pull, :push, :left, :right, :right])
+  ""                    => :chart
+  "h"                   => :hint
+  "undo"                => :undo
+  "restart"             => :restart
+  "?"                   => :help
+  "quit"                => :quit
+  "new"                 => :new(none, none)
+  "new old"             => :new(:old, none)
+  "new 0"               => :new(none, 0)
+  "new ancient 12"      => :new(:ancient, 12)
+}
+
+test "one word that isn't a move spoils the whole line" {
+  expect parse(
+    each("pull sideways", "wwx", "twist", "twist pull", "pull hint", "pull 2", "é")
+  ) fails :unknown_word
+}
+
+test "new takes only an age and a number" {
+  expect parse(
+    each("new elm", "new -1", "new 7 old", "new old 7 8", "new 99999999999999999999")
+  ) fails :bad_new
+}
