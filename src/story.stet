@@ -1,0 +1,95 @@
+// Puts what happens into words.
+import ./game { Game }
+import ./horn { Move }
+import ./oak { Feel }
+import ./screen { depth_name }
+
+pub const opening = """
+  THE UNICORN AND THE OAK
+
+  A unicorn has charged an oak, and is stuck fast. Ease its horn out.
+  Each ridge on the horn needs a notch to pass through, and the notches are hidden.
+  Type pull, push, left or right (or w, s, a, d), or else hint, help or quit.
+  """
+
+pub const help = """
+  The chart shows the oak from the bark down. Each row is a ring of wood around
+  the horn, so its two ends join. A move succeeds only if every ridge has room.
+  If it's blocked, nothing moves, and you feel the shallowest depth that resists.
+  A loose layer turns with the horn while a ridge is in it, and then stays put.
+
+    pull, push    (w, s)  move the horn one layer out or in
+    left, right   (a, d)  twist the horn by one notch
+    hint          (h)     ask how a shortest way out begins
+    undo          (u)     reverse your last move
+    restart               go back to the start, and keep the chart
+    chart         (c)     show the chart again
+    new [AGE] [NUMBER]    try another oak: young, old or ancient
+    help (?), quit (q)
+
+  A line may hold several moves, as in "push left left" or "saa".
+  They stop at the first that's blocked.
+  """
+
+table action(move: Move) -> Str {
+  :pull  => "pull"
+  :push  => "push"
+  :left  => "twist left"
+  :right => "twist right"
+}
+
+// Tells of an attempt that the game has just made.
+pub fn attempt(game: Game, move: Move, feel: Feel) -> Text {
+  match feel {
+    :resisted(layer) => "You {action(move)}, but {depth_name(layer)} resists."
+    :end_of_travel if move == :pull => "The horn is already free."
+    :end_of_travel => "You push, but the tip is against the heartwood."
+    :gave => "You {action(move)}, and {motion(game, move)}."
+  }
+}
+
+fn motion(game: Game, move: Move) -> Text {
+  if move == :pull { return "the horn slides out a little" }
+  if move == :push { return "the horn sinks deeper" }
+
+  var carried = List<Text>()
+  for layer in 0..game.shape().layer_count {
+    if game.shape().carries(game.pose, layer) { carried.push("{layer + 1}") }
+  }
+
+  match carried {
+    [] => "the horn turns"
+    [depth] => "depth {depth} creaks around with the horn"
+    [.., last] =>
+      "depths {carried[..carried.size - 1].join(", ")} and {last} creak around with the horn"
+  }
+}
+
+// Gives away only the first move of a way out, and how many times in a row it's made.
+pub fn hint(way_out: [Move]) -> Text {
+  first = way_out.first() else return "The unicorn is free, and needs no hints."
+  times = match way_out.find_where(move => move != first) else way_out.size {
+    1 => "once"
+    2 => "twice"
+    count => "{count} times"
+  }
+
+  advice = if first == :push { "go deeper first, and push" } else { action(first) }
+  "Hint: {advice} {times}. Freedom is {way_out.size.with_noun("move")} away."
+}
+
+pub fn freedom(game: Game) -> List<Text> {
+  moves = game.trail.size
+  best = if moves == game.fewest_moves() {
+    "and none is shorter"
+  } else {
+    "and the shortest takes {game.fewest_moves()}"
+  }
+
+  [
+    "Pop! The unicorn sits down hard in the bluebells, free, and glares at the oak.",
+    "Your way out took {moves.with_noun("move")}, {best}.",
+    "You met solid wood {game.bumps.with_noun("time")}, and took {game.hints.with_noun("hint")}.",
+    "Type new for another oak, restart to try this one again, or quit.",
+  ]
+}
