@@ -1,0 +1,74 @@
+// Carries out the player's commands, and returns the lines to print.
+import ./command { Command }
+import ./game { Game }
+import ./horn { Move }
+import ./puzzle { Age }
+import ./screen
+import ./story
+
+pub type Session { age: Age, number: Size, game: Game }
+
+// Any number names an oak, but one that's picked for the player is short enough to remember.
+const highest_picked_number = 9999
+
+pub fn Session.new(age: Age, chosen: Size?) -> Session {
+  number = chosen else (1 + Random.below(highest_picked_number))
+  Session { age, number, game: Game(puzzle.grow(age, number)) }
+}
+
+pub fn Session.introduction(self) -> List<Text> {
+  shortest = @game.fewest_moves()
+  @with_full_chart("This is {@age} oak {@number}. Its shortest way out takes {shortest} moves.")
+}
+
+// Returns none if the player quits.
+pub fn Session.respond(edit self, command: Command) -> List<Text>? {
+  match command {
+    :moves(moves) => @play(moves)
+    :undo => @undo()
+    :hint => [story.hint(@game.hint())]
+    :chart => @with_full_chart("This is {@age} oak {@number}.")
+    :help => [story.help]
+    :quit => none
+    :restart => {
+      @game.restart()
+      @with_chart(["You ease the horn back to where it first stuck."])
+    }
+    :new(age, number) => {
+      self = Session(age else @age, number)
+      @introduction()
+    }
+  }
+}
+
+// The moves stop at one that fails or frees the horn, since the rest were planned without knowing.
+fn Session.play(edit self, moves: [Move]) -> List<Text> {
+  var lines = List<Text>()
+  for at, move in moves {
+    was_free = @game.pose.is_free()
+    feel = @game.attempt(move)
+    lines.push(story.attempt(@game, move, feel))
+    if @game.pose.is_free() and not was_free { return lines + story.freedom(@game) }
+    if feel is not :gave {
+      untried = moves.size - at - 1
+      if untried > 0 {
+        lines.push("You stop there, with {untried.with_noun("move")} untried.")
+      }
+
+      break
+    }
+  }
+
+  @with_chart(lines)
+}
+
+fn Session.undo(edit self) -> List<Text> {
+  back = @game.undo() else return ["There's no move to undo."]
+  @with_chart([story.attempt(@game, back, :gave)])
+}
+
+fn Session.with_chart(self, lines: [Text]) -> List<Text> { lines + [""] + screen.draw(@game) }
+
+fn Session.with_full_chart(self, heading: Str) -> List<Text> {
+  @with_chart([heading, screen.legend])
+}
