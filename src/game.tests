@@ -1,3 +1,4 @@
+import arrays
 import random
 import ./chart { Mark }
 import ./samples { detour_oak, random_oak, random_start }
@@ -112,4 +113,23 @@ test "the game feels and charts as the model does" (seed: u32) {
       }
     }
   }
+}
+
+// The oak that a hopeful player imagines, with a notch wherever the chart doesn't show wood.
+fn hoped_for(game: Game) -> Oak {
+  notches = arrays.map(game.chart.marks, ring => arrays.map(ring, mark => mark != :wood))
+  Oak { shape: game.shape(), notches }
+}
+
+test "a player who has only the chart gets out, though not at the first try" {
+  set_time_limit(120s)
+  var game = Game(puzzle.grow(each(puzzle.Age.all), each(1..=3)))
+  while not game.pose.is_free() {
+    plan = route.shortest(hoped_for(game), game.pose) else panic("the chart shows no way out")
+    for move in plan {
+      if game.attempt(move) is not :gave { break }
+    }
+  }
+
+  expect game.bumps > 0
 }
