@@ -18,3 +18,16 @@
 4. Every oak has a way out, and nothing that I do can trap the unicorn.
 5. The chart shows only what my attempts have established, and forgets none of it.
 6. If I follow the hints, I get out by a shortest way.
+
+## Other rules that a player would notice
+- A young oak has 5 layers (1 loose) and 2 ridges, an old one 7 (2 loose) and 3, and an ancient one
+  10 (3 loose) and 4. Their shortest ways out take 12 to 16, 22 to 29 and 40 to 53 moves.
+- No oak can be escaped without a push, or without turning a loose layer.
+- The horn begins one layer short of the heartwood, which stops any push.
+- A line of moves stops at the first that fails or frees the horn. If a line has a word that isn't
+  understood, none of it is played.
+- A hint gives the first move of a shortest way out, how often to repeat it, and the moves left.
+- Play can go on once the unicorn is free, so that the last pull can be reversed too.
+- `undo` and `restart` take moves off the final count, but keep the chart, and the counts of hints
+  and of blocked moves. `new` keeps only the age, unless it's given another.
+- Nothing is saved. The end of input ends the game, as `quit` does.
