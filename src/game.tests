@@ -1,4 +1,3 @@
-import arrays
 import random
 import ./chart { Mark }
 import ./samples { detour_oak, random_oak, random_start }
@@ -117,7 +116,11 @@ test "the game feels and charts as the model does" (seed: u32) {
 
 // The oak that a hopeful player imagines, with a notch wherever the chart doesn't show wood.
 fn hoped_for(game: Game) -> Oak {
-  notches = arrays.map(game.chart.marks, ring => arrays.map(ring, mark => mark != :wood))
+  var notches = [[true; horn.slot_count]; horn.max_layers]
+  for layer, ring in game.chart.marks {
+    for slot, mark in ring { notches[layer][slot] = mark != :wood }
+  }
+
   Oak { shape: game.shape(), notches }
 }
 
