@@ -83,6 +83,26 @@ test "a number always gives the same oak" {
   expect grow(:young, 7) != grow(:young, 8)
 }
 
+// Players share oaks by their numbers, so a change that fails here takes their oaks away.
+test "a number gives the oak that it gave in earlier versions" {
+  set_time_limit(120s)
+  expect grow(:young, 7).oak
+    == drawn_oak([6, none, none, 1], ["....##.#", "##.#.###~", ".#.##...", ".###....", ".#.###.."])
+  expect grow(:young, 1 << 56).oak
+    == drawn_oak([1, none, 3, none], ["#.##...#", "#.....##", "..######~", "...##.#.", "...#.##."])
+  expect grow(:old, 7).oak == drawn_oak(
+    [5, none, none, 1, none, 6],
+    ["##.....#", "#...####~", "..##.##.", ".##.##.#~", "...##..#", "#.##..#.", ".###..#."],
+  )
+  expect grow(:ancient, 7).oak == drawn_oak(
+    [3, 4, none, 5, none, none, 7, none, none],
+    [
+      "#.#....#", "..##.#.#~", "###...#.~", "###.....", "##....#.", "###...#.~", "#....###",
+      "##....#.", ".#..#.##", "##....#.",
+    ],
+  )
+}
+
 test "an oak isn't verified if it's sealed, or if the horn doesn't fit" {
   expect Puzzle.verified(detour_oak(), Pose { reach: 2 }) is not none
   expect Puzzle.verified(detour_oak(), Pose { reach: 1 }) is none
