@@ -17,6 +17,14 @@ pub type Game {
   claim @chart.is_true_of(@puzzle.oak)
   claim retraces(@puzzle.oak, @pose, @trail, @puzzle.start)
 
+  // Nothing that the player does changes the oak, rubs out a mark or lowers a count.
+  claim every method {
+    @puzzle == old @puzzle
+      and @chart.keeps(old @chart)
+      and @bumps >= old @bumps
+      and @hints >= old @hints
+  }
+
 // Reversing the trail, from its last move to its first, succeeds and ends at the start.
 spec fn retraces(oak: Oak, pose: Pose, trail: [Move], start: Pose) -> Bool {
   last = trail.last() else return pose == start
@@ -35,6 +43,8 @@ proof fn trail_grows(puzzle: Puzzle, pose: Pose, trail: [Move], move: Move, next
 }
 
 pub fn Game.new(take puzzle: Puzzle) -> Game {
+  claim result.puzzle == puzzle and result.pose == puzzle.start
+  claim result.trail.is_empty() and result.bumps == 0 and result.hints == 0
   claim every other: Oak {
     if other.shape == puzzle.oak.shape and other.fits(puzzle.start) {
       result.chart.is_true_of(other)
@@ -52,6 +62,9 @@ pub fn Game.attempt(edit self, move: Move) -> Feel {
   claim @puzzle == old @puzzle and @puzzle.oak.feels(old @pose, move, result)
   claim if result is :gave { @shape().moved(old @pose, move) == @pose } else { @pose == old @pose }
   claim @chart.keeps(old @chart)
+  claim @trail == if result is :gave { old @trail + [move] } else { old @trail }
+  claim @bumps == old @bumps + if result is :resisted(_) { 1 } else { 0 }
+  claim @hints == old @hints
 
   // The chart rules out no oak that would have felt the same.
   claim every other: Oak {
@@ -80,7 +93,8 @@ pub fn Game.attempt(edit self, move: Move) -> Feel {
 // Reverses the last move of the trail, and returns the move that did so.
 pub fn Game.undo(edit self) -> Move? {
   claim never panics
-  claim @puzzle == old @puzzle and @chart == old @chart
+  claim identical(self, Game { ..old self, pose: @pose, trail: @trail })
+  claim @trail == (old @trail)[..max((old @trail).size - 1, 0)]
   claim match (old @trail).last() {
     some(last) => result == opposite(last) and @shape().moved(old @pose, opposite(last)) == @pose
     none => result is none and @pose == old @pose
@@ -91,9 +105,10 @@ pub fn Game.undo(edit self) -> Move? {
   back
 }
 
-// Puts the horn and the loose layers back as they began, and keeps the chart.
+// Puts the horn and the loose layers back as they began, and keeps the chart and the counts.
 pub fn Game.restart(edit self) {
-  claim @puzzle == old @puzzle and @chart == old @chart and @pose == @puzzle.start
+  claim identical(self, Game { ..old self, pose: @pose, trail: @trail })
+  claim @pose == @puzzle.start and @trail.is_empty()
 
   @pose = @puzzle.start
   @trail.clear()
@@ -102,7 +117,7 @@ pub fn Game.restart(edit self) {
 // Returns a shortest way out from here.
 pub fn Game.hint(edit self) -> List<Move> {
   claim route.leads_out(@puzzle.oak, @pose, result)
-  claim identical(self, Game { ..old self, hints: @hints })
+  claim identical(self, Game { ..old self, hints: @hints }) and @hints == old @hints + 1
 
   @hints += 1
   route.shortest(@puzzle.oak, @pose) else panic("the search missed a way out")

@@ -57,6 +57,23 @@ test "restart keeps the chart, and new doesn't" with scenarios {
   })
 }
 
+test "undo and restart take moves off the final count, but not hints or blocked moves"
+    with scenarios {
+  with_game(() => {
+    told = replies("hint\nwa\nhint\n{each("undo", "restart")}\nwddssaawwddwww")
+    expect told.contains("Your way out took 14 moves, and none is shorter.")
+    expect told.contains("You met solid wood 1 time, and took 2 hints.")
+  })
+}
+
+test "new starts every count again" with scenarios {
+  with_game(() => {
+    told = replies("hint\nwa\nnew 4\nwddssaawwddwww")
+    expect told.contains("Your way out took 14 moves, and none is shorter.")
+    expect told.contains("You met solid wood 0 times, and took 0 hints.")
+  })
+}
+
 test "new keeps the age unless it's given one" with scenarios {
   with_game(() => {
     expect replies("new").starts_with("This is young oak ")
