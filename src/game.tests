@@ -1,5 +1,5 @@
 import random
-import ./chart { Mark }
+import ./model { Tree }
 import ./samples { detour_oak, random_oak, random_start }
 
 fn game_in(oak: Oak, start: Pose) -> Game {
@@ -33,66 +33,6 @@ test "after any wandering, each hint is one move nearer to freedom" (seed: u32, 
   }
 
   expect game.pose.is_free()
-}
-
-// A model of the tree as a carpenter would build it. Each ridge has its own place, and a loose
-// layer's ring of wood really is turned, along with what's known of it.
-data Cell { is_notch: Bool, is_known: Bool }
-data Ring { cells: List<Cell>, is_loose: Bool }
-data Ridge { layer: Int, slot: Int }                  // A layer below 0 is the open air.
-data Tree { rings: List<Ring>, ridges: List<Ridge> }  // The tip's ridge is the last.
-
-fn Tree.new(oak: Oak, reach: Int) -> Tree {
-  var tree = Tree { rings: [], ridges: [] }
-  for layer in 0..oak.shape.layer_count {
-    cells = oak.notches[layer].map(is_notch => Cell { is_notch, is_known: false })
-    tree.rings.push(Ring { cells, is_loose: oak.shape.is_loose[layer] })
-  }
-
-  for from_tip, ridge in reverse oak.shape.ridges {
-    slot = ridge else continue
-    layer = reach - 1 - from_tip
-    tree.ridges.push(Ridge { layer, slot })
-    tree.rings[layer].cells[slot].is_known = true
-  }
-
-  tree
-}
-
-fn Tree.attempt(edit self, move: Move) -> Feel {
-  tip = @ridges[@ridges.size - 1].layer
-  if move == :pull and tip < 0 { return :end_of_travel }
-  if move == :push and tip == @rings.size - 1 { return :end_of_travel }
-
-  (down, around) = match move {
-    :pull => (-1, 0)
-    :push => (1, 0)
-    :left => (0, 7)
-    :right => (0, 1)
-  }
-
-  var after = copy self
-  for i, ridge in copy @ridges {
-    layer = ridge.layer + down
-    slot = (ridge.slot + around) % 8
-    after.ridges[i] = Ridge { layer, slot }
-    if layer < 0 { continue }
-    if down == 0 and @rings[layer].is_loose {
-      for at, cell in @rings[layer].cells { after.rings[layer].cells[(at + around) % 8] = cell }
-      continue
-    }
-
-    @rings[layer].cells[slot].is_known = true
-    after.rings[layer].cells[slot].is_known = true
-    if not @rings[layer].cells[slot].is_notch { return :resisted(layer) }
-  }
-
-  self = after
-  :gave
-}
-
-fn Cell.mark(self) -> Mark {
-  if not @is_known { :unknown } else if @is_notch { :notch } else { :wood }
 }
 
 test "the game feels and charts as the model does" (seed: u32) {

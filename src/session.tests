@@ -1,0 +1,132 @@
+import random
+import ./horn { opposite }
+import ./model { Tree }
+import ./puzzle { Puzzle }
+import ./samples { random_oak, random_start }
+
+// Someone who plays a session, and does the same to the model. The session's own trail and counts
+// are never read.
+data Player { session: Session, tree: Tree, trail: List<Move> = [], bumps: Int = 0, hints: Int = 0 }
+
+fn Player.new(given: Puzzle) -> Player {
+  session = Session { age: :young, number: 0, game: Game(given) }
+  player = Player { session, tree: Tree(given.oak, given.start.reach) }
+  player.expect_chart(player.session.introduction())
+  player
+}
+
+fn Player.say(edit self, line: Str) -> List<Text> {
+  order = command.parse(line) catch _ { panic("the player makes no mistakes") }
+  @session.respond(order) else panic("the player doesn't quit")
+}
+
+// The chart is all that follows a reply's empty line.
+fn Player.expect_chart(self, reply: [Text]) {
+  gap = reply.find_where(line => line.is_empty()) else panic("the reply has a chart")
+  expect reply[gap + 1..].join("\n") == @tree.picture().join("\n")
+}
+
+fn Player.play(edit self, moves: [Move]) {
+  reply = @say(moves.map(move => "{move}").join(" "))
+  for at, move in moves {
+    was_free = @tree.is_free()
+    feel = @tree.attempt(move)
+    if feel is :resisted(layer) {
+      @bumps += 1
+      expect reply[at].ends_with(", but depth {layer + 1} resists.")
+    }
+
+    expect reply[at].contains(", and ") == (feel is :gave)
+    if feel is not :gave { break }
+    @trail.push(move)
+    if @tree.is_free() and not was_free {
+      expect reply[at + 2].starts_with("Your way out took {@trail.size} move")
+      expect reply[at + 3].starts_with("You met solid wood {@bumps} time")
+      expect reply[at + 3].contains(", and took {@hints} hint")
+      return @expect_chart(@say("chart"))
+    }
+  }
+
+  @expect_chart(reply)
+}
+
+fn Player.undo(edit self) {
+  reply = @say("undo")
+  if @trail.pop() is some(last) {
+    expect @tree.attempt(opposite(last)) == :gave
+    @expect_chart(reply)
+  } else {
+    expect reply == ["There's no move to undo."]
+  }
+}
+
+fn Player.restart(edit self) {
+  while @trail.pop() is some(last) { expect @tree.attempt(opposite(last)) == :gave }
+  @expect_chart(@say("restart"))
+}
+
+// Does what the hint's words say, and returns how far away it said that freedom was.
+fn Player.follow_hint(edit self) -> Int {
+  told = @say("hint")[0]
+  @hints += 1
+  if @tree.is_free() { return 0 }
+
+  words = told.words().map(word => word.trim_suffix("."))
+  at = words.find_where(word => Move.from_name(word) is not none) else panic("it names a move")
+  times = match words[at + 1] {
+    "once" => 1
+    "twice" => 2
+    count => count.to_int() else panic("it says how often")
+  }
+
+  before = @trail.size
+  @play(List.filled(times, Move.from_name(words[at]) else panic("it was found")))
+  expect @trail.size == before + times
+  words[words.size - 3].to_int() else panic("it says how far")
+}
+
+fn Player.escape(edit self) {
+  var promised_end: Int? = none
+  while not @tree.is_free() {
+    end = @trail.size + @follow_hint()
+    expect end == (promised_end else end) and @trail.size <= end
+    expect @tree.is_free() == (@trail.size == end)
+    promised_end = end
+  }
+}
+
+// Random moves alone stay near the start, so hints take the player through the rest of the oak.
+fn Player.wander(edit self, edit rng: random.Rng, steps: Int) {
+  for _ in 0..steps {
+    match rng.below(40) {
+      0 => @restart()
+      1..=4 => @undo()
+      5..=14 => _ = @follow_hint()
+      else => @play(List.filled_by(rng.between(1, 3), _ => Move.all[rng.below(4)]))
+    }
+  }
+}
+
+fn expect_to_match_the_model(given: Puzzle, edit rng: random.Rng) {
+  var player = Player(given)
+  for _ in 0..2 {
+    player.wander(edit rng, 60)
+    player.escape()
+  }
+}
+
+test "every chart and score that's printed is the model's, at each age" {
+  set_time_limit(120s)
+  number = each(3..=5)
+  var rng = random.new(number)
+  expect_to_match_the_model(puzzle.grow(each(Age.all), number), edit rng)
+}
+
+test "so are they in an oak of random notches and loose layers" (seed: u32) {
+  set_time_limit(120s)
+  var rng = random.new(seed)
+  loop {
+    given = Puzzle.verified(random_oak(edit rng), random_start) else continue
+    return expect_to_match_the_model(given, edit rng)
+  }
+}
