@@ -38,9 +38,38 @@ pub data Shape {
   is_loose: [Bool; max_layers],
 }
 
+// The claims say where things are in the next four terms. The code shares none of them.
+pub spec fn around(slot: Int) -> Int { slot.floor_mod(slot_count) }
+
+spec fn inward(move: Move) -> Int {
+  match move {
+    :pull => -1
+    :push => 1
+    :left | :right => 0
+  }
+}
+
+spec fn rightward(move: Move) -> Int {
+  match move {
+    :left => -1
+    :right => 1
+    :pull | :push => 0
+  }
+}
+
+// Returns how far around this layer a watcher would see its ridge. The tip is in the last of the
+// layers that the horn is in.
+pub spec fn Shape.ridge_seen(self, pose: Pose, layer: Int) -> Int? {
+  from_tip = (pose.reach - 1) - layer
+  if not (0 <= from_tip < @ridges.size) { return none }
+  if @ridges[from_tip] is some(slot) { around(slot + pose.twist) } else { none }
+}
+
 // Returns the slot that's `steps` to the right of this one, around the circle.
 pub fn turned(slot: Slot, steps: Int) -> Slot {
   require -slot_count < steps < slot_count
+
+  claim result == around(slot + steps)
 
   (slot + steps).floor_mod(slot_count)
 }
@@ -52,6 +81,11 @@ pub fn Shape.ridge_in(self, pose: Pose, layer: Layer) -> Slot? {
 
 // Returns the slot of this layer that a ridge takes up. Slots of a layer turn with that layer.
 pub fn Shape.slot_taken(self, pose: Pose, layer: Layer) -> Slot? {
+  claim match result {
+    some(slot) => @ridge_seen(pose, layer) == around(slot + pose.turns[layer])
+    none => @ridge_seen(pose, layer) is none
+  }
+
   ridge = try @ridge_in(pose, layer)
   turned(turned(ridge, pose.twist), -pose.turns[layer])
 }
@@ -74,6 +108,24 @@ fn Shape.twisted(self, pose: Pose, steps: Int) -> Pose {
 // Returns where a move would lead if every ridge had room. Returns none at either end of the
 // horn's travel: it's already free, or its tip is against the heartwood behind the last layer.
 pub fn Shape.moved(self, pose: Pose, move: Move) -> Pose? {
+  claim (result is none)
+    == (move == :pull and pose.reach == 0 or move == :push and pose.reach >= @layer_count)
+  claim if result is some(next) {
+    next.reach == pose.reach + inward(move) and next.twist == around(pose.twist + rightward(move))
+  }
+
+  // A layer turns with the horn if it's loose and has a ridge in it, and otherwise stays put.
+  claim if result is some(next) {
+    every layer in 0..max_layers {
+      next.turns[layer]
+        == if @is_loose[layer] and @ridge_seen(pose, layer) is not none {
+          around(pose.turns[layer] + rightward(move))
+        } else {
+          pose.turns[layer]
+        }
+    }
+  }
+
   match move {
     :pull => if pose.is_free() { none } else { Pose { ..pose, reach: pose.reach - 1 } }
     :push => if pose.reach >= @layer_count { none } else { Pose { ..pose, reach: pose.reach + 1 } }
@@ -88,4 +140,17 @@ pub proof fn opposite_returns(shape: Shape, pose: Pose, move: Move) {
   claim if shape.moved(pose, move) is some(next) { shape.moved(next, opposite(move)) == pose } by {
     cases move
   }
+}
+
+// The unicorn is never called free while a ridge is still in the tree.
+pub proof fn free_means_no_ridge_is_in(shape: Shape, pose: Pose, layer: Layer) {
+  claim if pose.is_free() { shape.ridge_seen(pose, layer) is none }
+}
+
+// A ridge keeps its notch in a loose layer, so such a layer never resists a twist.
+pub proof fn ridge_keeps_its_loose_notch(shape: Shape, pose: Pose, move: Move, layer: Layer) {
+  require shape.is_loose[layer], move is :left | :right
+
+  claim shape.moved(pose, move) is some(next)
+    and shape.slot_taken(next, layer) == shape.slot_taken(pose, layer)
 }
