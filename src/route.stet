@@ -1,4 +1,6 @@
 // Ways out of an oak.
+part route_proof
+
 import ./horn { Move, Pose }
 import ./oak { Oak }
 
@@ -6,6 +8,24 @@ import ./oak { Oak }
 pub spec fn leads_out(oak: Oak, pose: Pose, route: [Move]) -> Bool {
   move = route.first() else return pose.is_free()
   oak.shape.moved(pose, move) is some(next) and oak.fits(next) and leads_out(oak, next, route[1..])
+}
+
+// Any list of moves, even one that's too long for code to hold.
+pub spec data Plan { moves: [Move] }
+
+pub spec fn is_allowed_way(oak: Oak, start: Pose, allowed: [Move], route: [Move]) -> Bool {
+  leads_out(oak, start, route) and every move in route { allowed.has(move) }
+}
+
+pub spec fn is_trapped(oak: Oak, start: Pose, allowed: [Move]) -> Bool {
+  every plan: Plan { not is_allowed_way(oak, start, allowed, plan.moves) }
+}
+
+// No way out by the allowed moves takes fewer than `count`.
+pub spec fn takes_at_least(oak: Oak, start: Pose, allowed: [Move], count: Int) -> Bool {
+  every plan: Plan {
+    if is_allowed_way(oak, start, allowed, plan.moves) { plan.moves.size >= count }
+  }
 }
 
 // Plays the route, to check it.
@@ -26,7 +46,12 @@ fn is_way_out(oak: Oak, start: Pose, route: [Move]) -> Bool {
 
 // Returns a shortest way out that uses only the allowed moves, or none if there isn't one.
 pub fn shortest(oak: Oak, start: Pose, allowed: [Move] = Move.all) -> List<Move>? {
-  claim if oak.fits(start) and result is some(route) { leads_out(oak, start, route) }
+  proved require oak.fits(start)
+
+  claim match result {
+    some(route) => leads_out(oak, start, route) and takes_at_least(oak, start, allowed, route.size)
+    none => is_trapped(oak, start, allowed)
+  }
 
   route = try search(oak, start, allowed)
   if not is_way_out(oak, start, route) { panic("the search's route doesn't lead out") }
@@ -35,27 +60,67 @@ pub fn shortest(oak: Oak, start: Pose, allowed: [Move] = Move.all) -> List<Move>
 
 // A breadth-first search over poses.
 fn search(oak: Oak, start: Pose, allowed: [Move]) -> List<Move>? {
+  proved require oak.fits(start)
+
+  claim match result {
+    some(route) => takes_at_least(oak, start, allowed, route.size)
+    none => is_trapped(oak, start, allowed)
+  }
+
   var arrived_by = Map<Pose, Move?>(), waiting = Deque<Pose>()
   arrived_by[start] = none
   waiting.push_back(start)
+  spec var distances = SpecMap<Pose, Int>().with_entry(start, 0)
+  spec var level = 0
   while waiting.pop_front() is some(pose) {
-    if pose.is_free() { return route_to(oak, pose, arrived_by) }
-    for move in allowed {
+    invariant distances.get(start) == 0
+    invariant are_linked(oak, arrived_by, distances)
+    invariant is_in_order(distances, waiting.items(), level)
+    invariant is_explored(oak, allowed, distances, waiting.items(), none)
+
+    spec level = distance(distances, pose)
+    if pose.is_free() {
+      proof none_is_shorter(oak, start, allowed, distances, level)
+      return route_to(oak, pose, arrived_by, proof_only(distances))
+    }
+
+    for tried, move in allowed {
+      invariant distances.get(start) == 0 and distances.get(pose) == level
+      invariant are_linked(oak, arrived_by, distances)
+      invariant is_in_order(distances, waiting.items(), level)
+      invariant is_explored(oak, allowed, distances, waiting.items(), pose)
+      invariant is_expanded(oak, allowed[..tried], distances, pose)
+
       var next = pose
       if oak.attempt(edit next, move) is :gave and not arrived_by.has(next) {
+        proof horn.opposite_returns(oak.shape, pose, move)
         arrived_by[next] = move
         waiting.push_back(next)
+        spec distances = distances.with_entry(next, level + 1)
       }
     }
   }
 
+  proof there_is_no_way(oak, start, allowed, distances)
   none
 }
 
 // Moves are reversible, so the last move into each pose is enough to find the pose before it.
-fn route_to(oak: Oak, end: Pose, arrived_by: Map<Pose, Move?>) -> List<Move> {
+fn route_to(
+  oak: Oak,
+  end: Pose,
+  arrived_by: Map<Pose, Move?>,
+  distances: ProofOnly<Distances>,
+) -> List<Move> {
+  proved require are_linked(oak, arrived_by, distances), distances.has(end)
+
+  claim result.size == distance(distances, end)
+
   var route = List<Move>(), pose = end
   while arrived_by[pose] is some(move) {
+    invariant distances.has(pose)
+      and route.size + distance(distances, pose) == distance(distances, end)
+
     route.push(move)
     pose = oak.shape.moved(pose, horn.opposite(move)) else panic("every move can be reversed")
   }

@@ -1,0 +1,113 @@
+// Why the search finds a way out whenever there is one, and a shortest one.
+part of route
+
+// For each pose that the search has seen, the number of moves by which it got there.
+type Distances = SpecMap<Pose, Int>
+
+spec fn distance(distances: Distances, pose: Pose) -> Int { distances.get(pose) else 0 }
+
+// Reversing the move into a pose leads to one that's a move nearer the start.
+spec fn are_linked(oak: Oak, arrived_by: Map<Pose, Move?>, distances: Distances) -> Bool {
+  every pose: Pose {
+    distances.has(pose) == arrived_by.has(pose)
+      and if arrived_by.get(pose) is some(arrival) {
+        oak.fits(pose) and distance(distances, pose) < arrived_by.size and match arrival {
+          some(move) => oak.shape.moved(pose, horn.opposite(move)) is some(before)
+            and distances.get(before) == distance(distances, pose) - 1
+          none => distance(distances, pose) == 0
+        }
+      }
+  }
+}
+
+// The queue has the poses that are `level` moves away, and then those that are one more.
+spec fn is_in_order(distances: Distances, waiting: [Pose], level: Int) -> Bool {
+  (every pose: Pose {
+    if distances.has(pose) { distance(distances, pose) <= level + 1 }
+  })
+    and (every i in 0..waiting.size {
+      distances.has(waiting[i]) and distance(distances, waiting[i]) >= level
+    })
+    and every j in 0..waiting.size {
+      every i in 0..j {
+        distance(distances, waiting[i]) <= distance(distances, waiting[j])
+      }
+    }
+}
+
+// The pose isn't free, and wherever these moves lead from it has been seen, at most a move further.
+spec fn is_expanded(oak: Oak, moves: [Move], distances: Distances, pose: Pose) -> Bool {
+  not pose.is_free() and every move in moves {
+    if oak.shape.moved(pose, move) is some(next) and oak.fits(next) {
+      distances.has(next) and distance(distances, next) <= distance(distances, pose) + 1
+    }
+  }
+}
+
+// No pose that was seen has been dropped.
+spec fn is_explored(
+  oak: Oak,
+  allowed: [Move],
+  distances: Distances,
+  waiting: [Pose],
+  current: Pose?,
+) -> Bool {
+  every pose: Pose {
+    if distances.has(pose) {
+      current == pose or waiting.has(pose) or is_expanded(oak, allowed, distances, pose)
+    }
+  }
+}
+
+spec fn is_expanded_below(oak: Oak, allowed: [Move], distances: Distances, level: Int) -> Bool {
+  every pose: Pose {
+    if distances.has(pose) and distance(distances, pose) < level {
+      is_expanded(oak, allowed, distances, pose)
+    }
+  }
+}
+
+// A way out gets at most one level further with each move, and can't end at an expanded pose.
+proof fn way_reaches_level(
+  oak: Oak,
+  pose: Pose,
+  allowed: [Move],
+  distances: Distances,
+  level: Int,
+  route: [Move],
+) {
+  require is_expanded_below(oak, allowed, distances, level), distances.has(pose)
+  require is_allowed_way(oak, pose, allowed, route)
+
+  claim distance(distances, pose) + route.size >= level
+
+  if distance(distances, pose) < level
+      and route.first() is some(move)
+      and oak.shape.moved(pose, move) is some(next) {
+    way_reaches_level(oak, next, allowed, distances, level, route[1..])
+  }
+}
+
+proof fn none_is_shorter(oak: Oak, start: Pose, allowed: [Move], distances: Distances, level: Int) {
+  require is_expanded_below(oak, allowed, distances, level), distances.get(start) == 0
+
+  claim takes_at_least(oak, start, allowed, level)
+
+  prove every plan: Plan {
+    if is_allowed_way(oak, start, allowed, plan.moves) { plan.moves.size >= level }
+  } by {
+    way_reaches_level(oak, start, allowed, distances, level, plan.moves)
+  }
+}
+
+proof fn there_is_no_way(oak: Oak, start: Pose, allowed: [Move], distances: Distances) {
+  require is_explored(oak, allowed, distances, [], none), distances.get(start) == 0
+
+  claim is_trapped(oak, start, allowed)
+
+  prove every plan: Plan {
+    if is_allowed_way(oak, start, allowed, plan.moves) { false }
+  } by {
+    way_reaches_level(oak, start, allowed, distances, plan.moves.size + 1, plan.moves)
+  }
+}
