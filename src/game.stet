@@ -116,10 +116,20 @@ pub fn Game.restart(edit self) {
 
 // Returns a shortest way out from here.
 pub fn Game.hint(edit self) -> List<Move> {
-  claim route.leads_out(@puzzle.oak, @pose, result)
+  claim route.is_shortest_way(@puzzle.oak, @pose, result)
   claim identical(self, Game { ..old self, hints: @hints }) and @hints == old @hints + 1
 
   @hints += 1
+  @way_out()
+}
+
+fn Game.way_out(self) -> List<Move> {
+  claim never panics
+  claim route.is_shortest_way(@puzzle.oak, @pose, result)
+
+  proof is_never_trapped(self)
+  spec plan = route.Plan { moves: escape(@trail, @puzzle.way_out) }
+  prove route.is_allowed_way(@puzzle.oak, @pose, Move.all, plan.moves)
   route.shortest(@puzzle.oak, @pose) else panic("the search missed a way out")
 }
 

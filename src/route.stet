@@ -28,6 +28,26 @@ pub spec fn takes_at_least(oak: Oak, start: Pose, allowed: [Move], count: Int) -
   }
 }
 
+pub spec fn is_shortest_way(oak: Oak, start: Pose, route: [Move]) -> Bool {
+  leads_out(oak, start, route) and takes_at_least(oak, start, Move.all, route.size)
+}
+
+// So someone who follows any part of a hint, and then asks again, still gets out by a shortest way.
+pub proof fn rest_is_shortest(oak: Oak, pose: Pose, route: [Move]) {
+  require is_shortest_way(oak, pose, route), route.size > 0
+
+  claim oak.shape.moved(pose, route[0]) is some(next) and is_shortest_way(oak, next, route[1..])
+
+  if oak.shape.moved(pose, route[0]) is some(next) {
+    prove every plan: Plan {
+      if leads_out(oak, next, plan.moves) { plan.moves.size >= route.size - 1 }
+    } by {
+      longer = Plan { moves: [route[0]] + plan.moves }
+      prove is_allowed_way(oak, pose, Move.all, longer.moves)
+    }
+  }
+}
+
 // Plays the route, to check it.
 fn is_way_out(oak: Oak, start: Pose, route: [Move]) -> Bool {
   claim if oak.fits(start) { result == leads_out(oak, start, route) }
@@ -48,6 +68,7 @@ fn is_way_out(oak: Oak, start: Pose, route: [Move]) -> Bool {
 pub fn shortest(oak: Oak, start: Pose, allowed: [Move] = Move.all) -> List<Move>? {
   proved require oak.fits(start)
 
+  claim never panics
   claim match result {
     some(route) => leads_out(oak, start, route) and takes_at_least(oak, start, allowed, route.size)
     none => is_trapped(oak, start, allowed)
@@ -63,7 +84,7 @@ fn search(oak: Oak, start: Pose, allowed: [Move]) -> List<Move>? {
   proved require oak.fits(start)
 
   claim match result {
-    some(route) => takes_at_least(oak, start, allowed, route.size)
+    some(route) => leads_out(oak, start, route) and takes_at_least(oak, start, allowed, route.size)
     none => is_trapped(oak, start, allowed)
   }
 
@@ -74,19 +95,19 @@ fn search(oak: Oak, start: Pose, allowed: [Move]) -> List<Move>? {
   spec var level = 0
   while waiting.pop_front() is some(pose) {
     invariant distances.get(start) == 0
-    invariant are_linked(oak, arrived_by, distances)
+    invariant are_linked(oak, start, arrived_by, distances)
     invariant is_in_order(distances, waiting.items(), level)
     invariant is_explored(oak, allowed, distances, waiting.items(), none)
 
     spec level = distance(distances, pose)
     if pose.is_free() {
       proof none_is_shorter(oak, start, allowed, distances, level)
-      return route_to(oak, pose, arrived_by, proof_only(distances))
+      return route_to(oak, pose, arrived_by, proof_only(start), proof_only(distances))
     }
 
     for tried, move in allowed {
       invariant distances.get(start) == 0 and distances.get(pose) == level
-      invariant are_linked(oak, arrived_by, distances)
+      invariant are_linked(oak, start, arrived_by, distances)
       invariant is_in_order(distances, waiting.items(), level)
       invariant is_explored(oak, allowed, distances, waiting.items(), pose)
       invariant is_expanded(oak, allowed[..tried], distances, pose)
@@ -110,16 +131,18 @@ fn route_to(
   oak: Oak,
   end: Pose,
   arrived_by: Map<Pose, Move?>,
+  start: ProofOnly<Pose>,
   distances: ProofOnly<Distances>,
 ) -> List<Move> {
-  proved require are_linked(oak, arrived_by, distances), distances.has(end)
+  proved require are_linked(oak, start, arrived_by, distances), distances.has(end), end.is_free()
 
-  claim result.size == distance(distances, end)
+  claim result.size == distance(distances, end) and leads_out(oak, start, result)
 
   var route = List<Move>(), pose = end
   while arrived_by[pose] is some(move) {
     invariant distances.has(pose)
       and route.size + distance(distances, pose) == distance(distances, end)
+    invariant leads_out(oak, pose, route.reversed())
 
     route.push(move)
     pose = oak.shape.moved(pose, horn.opposite(move)) else panic("every move can be reversed")

@@ -7,14 +7,20 @@ type Distances = SpecMap<Pose, Int>
 spec fn distance(distances: Distances, pose: Pose) -> Int { distances.get(pose) else 0 }
 
 // Reversing the move into a pose leads to one that's a move nearer the start.
-spec fn are_linked(oak: Oak, arrived_by: Map<Pose, Move?>, distances: Distances) -> Bool {
+spec fn are_linked(
+  oak: Oak,
+  start: Pose,
+  arrived_by: Map<Pose, Move?>,
+  distances: Distances,
+) -> Bool {
   every pose: Pose {
     distances.has(pose) == arrived_by.has(pose)
       and if arrived_by.get(pose) is some(arrival) {
         oak.fits(pose) and distance(distances, pose) < arrived_by.size and match arrival {
           some(move) => oak.shape.moved(pose, horn.opposite(move)) is some(before)
+            and oak.shape.moved(before, move) == pose
             and distances.get(before) == distance(distances, pose) - 1
-          none => distance(distances, pose) == 0
+          none => pose == start and distance(distances, pose) == 0
         }
       }
   }
