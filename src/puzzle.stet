@@ -35,10 +35,23 @@ const changes_per_horn = 400
 // Starts from an oak that the horn can be pulled straight out of, and moves its notches one at a
 // time. A change is kept if there's still a way out, and it suits the age no worse.
 pub fn grow(age: Age, number: Size) -> Puzzle {
+  // These numbers are from NOTES.md, so that a slip in the table of ages can't change them too.
+  claim match age {
+    :young => result.oak.shape.layer_count == 5 and 12 <= result.way_out.size <= 16
+    :old => result.oak.shape.layer_count == 7 and 22 <= result.way_out.size <= 29
+    :ancient => result.oak.shape.layer_count == 10 and 40 <= result.way_out.size <= 53
+  }
+
+  claim result.start == Pose { reach: result.oak.shape.layer_count - 1 }
+  claim result.every_way_pushes() and result.every_way_turns_a_layer()
+
   var rng = random.stream(number, Int(age))
   loop {
     var puzzle = easy_puzzle(age, edit rng)
     for _ in 0..changes_per_horn {
+      invariant puzzle.oak.shape.layer_count == age.layers
+        and puzzle.start == Pose { reach: age.layers - 1 }
+
       oak = with_notch_moved(puzzle.oak, edit rng)
       changed = Puzzle.verified(oak, puzzle.start) else continue
       if changed.misfit(age) <= puzzle.misfit(age) { puzzle = changed }
@@ -57,17 +70,65 @@ fn Puzzle.misfit(self, age: Age) -> Int {
     + 3 * max(age.min_pushes - pushes, 0)
 }
 
+spec fn Puzzle.every_way_pushes(self) -> Bool {
+  every plan: route.Plan {
+    if route.leads_out(@oak, @start, plan.moves) { plan.moves.has(:push) }
+  }
+}
+
+spec fn Puzzle.every_way_turns_a_layer(self) -> Bool {
+  every plan: route.Plan {
+    if route.leads_out(@oak, @start, plan.moves) { turns_a_layer(@oak.shape, @start, plan.moves) }
+  }
+}
+
+spec fn turns_a_layer(shape: Shape, pose: Pose, moves: [Move]) -> Bool {
+  move = moves.first() else return false
+  next = shape.moved(pose, move) else return false
+  next.turns != pose.turns or turns_a_layer(shape, next, moves[1..])
+}
+
 fn Puzzle.needs_a_push(self) -> Bool {
+  claim if result { @every_way_pushes() }
+
   route.shortest(@oak, @start, [:pull, :left, :right]) is none
 }
 
 // Whether the horn would be trapped if the loose layers were fixed.
 fn Puzzle.needs_a_loose_layer(self) -> Bool {
+  claim if result { @every_way_turns_a_layer() }
+
   fixed = Oak { ..@oak, shape: Shape { ..@oak.shape, is_loose: [false; max_layers] } }
+  prove every plan: route.Plan {
+    if route.leads_out(@oak, @start, plan.moves)
+        and not turns_a_layer(@oak.shape, @start, plan.moves) {
+      route.is_allowed_way(fixed, @start, Move.all, plan.moves)
+    }
+  } by {
+    still_way_suits_fixed_layers(@oak, fixed, @start, plan.moves)
+  }
+
   route.shortest(fixed, @start) is none
 }
 
+// A way out that turns no layer is also a way out of the same oak with its layers fixed.
+proof fn still_way_suits_fixed_layers(oak: Oak, fixed: Oak, pose: Pose, moves: [Move]) {
+  require fixed == Oak { ..oak, shape: Shape { ..oak.shape, is_loose: [false; max_layers] } }
+  require route.leads_out(oak, pose, moves), not turns_a_layer(oak.shape, pose, moves)
+
+  claim route.leads_out(fixed, pose, moves)
+
+  if moves.first() is some(move) and oak.shape.moved(pose, move) is some(next) {
+    prove fixed.shape.moved(pose, move) == next
+    prove fixed.fits(next)
+    still_way_suits_fixed_layers(oak, fixed, next, moves[1..])
+  }
+}
+
 fn easy_puzzle(age: Age, edit rng: random.Rng) -> Puzzle {
+  claim result.oak.shape.layer_count == age.layers
+    and result.start == Pose { reach: age.layers - 1 }
+
   shape = random_shape(age, edit rng)
   ridge_slots = shape.ridges.filter_map(ridge => ridge)
   var notches = [[false; slot_count]; max_layers]
