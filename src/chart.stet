@@ -35,7 +35,9 @@ pub spec fn Chart.keeps(self, earlier: Chart) -> Bool {
 // Returns the chart of a horn that's at rest: each ridge that's in a layer is in a notch.
 pub fn Chart.new(shape: Shape, start: Pose) -> Chart {
   claim every oak: Oak {
-    if oak.shape == shape and oak.fits(start) { result.is_true_of(oak) }
+    if oak.shape == shape and start.reach <= shape.layer_count {
+      result.is_true_of(oak) == oak.fits(start)
+    }
   }
 
   var chart = Chart {}
@@ -57,6 +59,13 @@ pub fn Chart.record(edit self, shape: Shape, tried: Pose, resisting: Layer?) {
     }
   }
 
+  // Each ridge that was felt leaves its mark.
+  claim every layer in 0..max_layers {
+    if shape.slot_taken(tried, layer) is not none and layer <= (resisting else max_layers - 1) {
+      @mark_under(shape, tried, layer) == if resisting == layer { Mark.wood } else { Mark.notch }
+    }
+  }
+
   for layer in 0..max_layers {
     slot = shape.slot_taken(tried, layer) else continue
     if resisting is some(felt) and layer > felt { break }
@@ -70,6 +79,11 @@ spec fn mark_after(before: Mark, was_tried: Bool, layer: Int, resisting: Layer?)
   if layer < felt { :notch } else if layer == felt { :wood } else { before }
 }
 
+// Returns the mark of the slot that a ridge takes up in this layer, if one does.
+spec fn Chart.mark_under(self, shape: Shape, pose: Pose, layer: Layer) -> Mark? {
+  @marks[layer][try shape.slot_taken(pose, layer)]
+}
+
 pub fn Chart.forecast(self, shape: Shape, pose: Pose, move: Move) -> Forecast {
   claim every oak: Oak {
     if oak.shape == shape and @is_true_of(oak) and oak.fits(pose) {
@@ -80,6 +94,13 @@ pub fn Chart.forecast(self, shape: Shape, pose: Pose, move: Move) -> Forecast {
         :untried => true
       }
     }
+  }
+
+  // A move is only called untried if the chart really can't tell.
+  claim if result is :untried {
+    shape.moved(pose, move) is some(next)
+      and (any layer in 0..max_layers { @mark_under(shape, next, layer) == :unknown })
+      and every layer in 0..max_layers { @mark_under(shape, next, layer) != :wood }
   }
 
   next = shape.moved(pose, move) else return :end_of_travel

@@ -25,6 +25,9 @@ pub type Game {
       and @hints >= old @hints
   }
 
+  // Only an attempt can put anything on the chart.
+  claim every method except [attempt] { @chart == old @chart }
+
 // Reversing the trail, from its last move to its first, succeeds and ends at the start.
 spec fn retraces(oak: Oak, pose: Pose, trail: [Move], start: Pose) -> Bool {
   last = trail.last() else return pose == start
@@ -46,8 +49,8 @@ pub fn Game.new(take puzzle: Puzzle) -> Game {
   claim result.puzzle == puzzle and result.pose == puzzle.start
   claim result.trail.is_empty() and result.bumps == 0 and result.hints == 0
   claim every other: Oak {
-    if other.shape == puzzle.oak.shape and other.fits(puzzle.start) {
-      result.chart.is_true_of(other)
+    if other.shape == puzzle.oak.shape {
+      result.chart.is_true_of(other) == other.fits(puzzle.start)
     }
   }
 
@@ -66,12 +69,12 @@ pub fn Game.attempt(edit self, move: Move) -> Feel {
   claim @bumps == old @bumps + if result is :resisted(_) { 1 } else { 0 }
   claim @hints == old @hints
 
-  // The chart rules out no oak that would have felt the same.
+  // The chart rules out every oak that would have felt different, and none that would have felt the
+  // same.
   claim every other: Oak {
-    if other.shape == @shape()
-        and (old @chart).is_true_of(other)
-        and other.feels(old @pose, move, result) {
+    if other.shape == @shape() {
       @chart.is_true_of(other)
+        == ((old @chart).is_true_of(other) and other.feels(old @pose, move, result))
     }
   }
 
