@@ -17,12 +17,26 @@ pub fn Session.new(age: Age, chosen: Size?) -> Session {
 }
 
 pub fn Session.introduction(self) -> List<Text> {
+  claim screen.ends_with_chart(result, @game)
+
   shortest = @game.fewest_moves()
   @with_full_chart("This is {@age} oak {@number}. Its shortest way out takes {shortest} moves.")
 }
 
 // Returns none if the player quits.
 pub fn Session.respond(edit self, command: Command) -> List<Text>? {
+  // The chart in a reply is that of the game as the command left it.
+  claim if result is some(lines) {
+    screen.ends_with_chart(lines, @game) or match command {
+      :moves(_) => @game.pose.is_free()
+      :undo => (old @game).trail.is_empty()
+      :hint | :help => true
+      :chart | :restart | :new(_, _) | :quit => false
+    }
+  }
+
+  claim command is :moves(_) | :new(_, _) or @game.chart == (old @game).chart
+
   match command {
     :moves(moves) => @play(moves)
     :undo => @undo()
@@ -43,6 +57,8 @@ pub fn Session.respond(edit self, command: Command) -> List<Text>? {
 
 // The moves stop at one that fails or frees the horn, since the rest were planned without knowing.
 fn Session.play(edit self, moves: [Move]) -> List<Text> {
+  claim screen.ends_with_chart(result, @game) or @game.pose.is_free()
+
   var lines = List<Text>()
   for at, move in moves {
     was_free = @game.pose.is_free()
@@ -67,7 +83,11 @@ fn Session.undo(edit self) -> List<Text> {
   @with_chart([story.attempt(@game, back, :gave)])
 }
 
-fn Session.with_chart(self, lines: [Text]) -> List<Text> { lines + [""] + screen.draw(@game) }
+fn Session.with_chart(self, lines: [Text]) -> List<Text> {
+  claim screen.ends_with_chart(result, @game)
+
+  lines + [""] + screen.draw(@game)
+}
 
 fn Session.with_full_chart(self, heading: Str) -> List<Text> {
   @with_chart([heading, screen.legend])
