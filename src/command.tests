@@ -3,6 +3,9 @@ test parse {
   "  Twist LEFT\tpush " => :moves([:left, :push])
   "wsad right"          => :moves([:pull, :push, :left, :right, :right])
   ""                    => :chart
+  "c"                   => :chart
+  "u"                   => :undo
+  "q"                   => :quit
   "h"                   => :hint
   "undo"                => :undo
   "restart"             => :restart

@@ -1,5 +1,6 @@
 // These tests run the real main on a simulated machine.
 import server/scenarios { run_command }
+import ./model { Tree }
 
 // Returns what's printed in reply to the input, after the opening.
 fn replies(input: Str) -> Text {
@@ -89,5 +90,52 @@ test "options choose the oak, and a wrong one is refused" with scenarios {
   with_game(() => {
     expect run_command("--age old --number 1").stdout.contains("This is old oak 1.")
     expect run_command(each("--age elm", "--number -1")).exit_code == 2
+  })
+}
+
+test "an option or new gives the very oak that its age and number name" with scenarios {
+  set_time_limit(120s)
+  with_game(() => {
+    (age, number) = each((Age.young, 1 << 56), (Age.old, 7), (Age.ancient, 7))
+    named = puzzle.grow(age, number)
+    heading = "This is {age} oak {number}. Its shortest way out takes {named.way_out.size} moves."
+    legend = "@ ridge   . notch   # wood   ? unknown   ( ) loose layer"
+    picture = Tree(named.oak, named.start.reach).picture().join("\n")
+    introduction = "{heading}\n{legend}\n\n{picture}\n\n"
+    way_out = named.way_out.map(move => "{move}").join(" ")
+
+    by_option = run_command("--age {age} --number {number}", input: way_out).stdout
+    by_new = replies("new {age} {number}\n{way_out}")
+    for told in [by_option, by_new] {
+      expect told.contains(introduction) and told.contains("and none is shorter.")
+    }
+  })
+}
+
+test "without a number, the oak is picked at random, and can be played again by its number"
+    with scenarios {
+  with_game(() => {
+    var by_option = Set<Text>(), by_new = Set<Text>()
+    for _ in 0..4 {
+      by_option.add(run_command("").stdout)
+      by_new.add(replies("new"))
+    }
+
+    expect by_option.size > 1 and by_new.size > 1
+    for told in by_new {
+      number = told.words().get(4) else panic("the heading has a number")
+      expect replies("new {number.trim_suffix(".")}") == told
+    }
+  })
+}
+
+test "a reply says what was undone, left untried or mistyped" with scenarios {
+  with_game(() => {
+    expect replies("w\nundo").contains("\n\nYou push, and the horn sinks deeper.\n\n")
+    expect replies("wa").contains("resists.\n\n")
+    expect replies("wad").contains("resists.\nYou stop there, with 1 move untried.\n\n")
+    expect replies("pul").starts_with("That isn't a command.")
+    expect replies("new elm").starts_with("After new may come an age")
+    expect replies("help") == "{story.help}\n\n"
   })
 }

@@ -14,6 +14,9 @@ test "each age asks for the moves that the notes promise" {
   expect age.min_moves == promised(age).min_moves and age.max_moves() == promised(age).max_moves
 }
 
+// The notes give no numbers for these, but other ones would give other oaks.
+expect Age.all.map(age => age.min_pushes) == [1, 3, 6]
+
 // Tries every move from every pose, apart from those that would turn a layer.
 fn escapes_with_layers_still(oak: Oak, start: Pose) -> Bool {
   var seen = Set.of([start]), waiting: List<Pose> = [start]

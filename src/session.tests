@@ -6,11 +6,23 @@ import ./samples { random_oak, random_start }
 
 // Someone who plays a session, and does the same to the model. The session's own trail and counts
 // are never read.
-data Player { session: Session, tree: Tree, trail: List<Move> = [], bumps: Int = 0, hints: Int = 0 }
+data Player {
+  session: Session,
+  tree: Tree,
+  fewest_moves: Int,
+  trail: List<Move> = [],
+  bumps: Int = 0,
+  hints: Int = 0,
+}
 
 fn Player.new(given: Puzzle) -> Player {
   session = Session { age: :young, number: 0, game: Game(given) }
-  player = Player { session, tree: Tree(given.oak, given.start.reach) }
+  player = Player {
+    session,
+    tree: Tree(given.oak, given.start.reach),
+    fewest_moves: given.way_out.size,
+  }
+
   player.expect_chart(player.session.introduction())
   player
 }
@@ -41,6 +53,7 @@ fn Player.play(edit self, moves: [Move]) {
     @trail.push(move)
     if @tree.is_free() and not was_free {
       expect reply[at + 2].starts_with("Your way out took {@trail.size} move")
+      expect reply[at + 2].ends_with("none is shorter.") == (@trail.size == @fewest_moves)
       expect reply[at + 3].starts_with("You met solid wood {@bumps} time")
       expect reply[at + 3].contains(", and took {@hints} hint")
       return @expect_chart(@say("chart"))

@@ -1,5 +1,5 @@
 import ./puzzle { Puzzle }
-import ./samples { drawn_oak }
+import ./samples { drawn_oak, loose_oak }
 
 test hint {
   [:pull]                      => "Hint: pull once. Freedom is 1 move away."
@@ -44,6 +44,13 @@ test "each attempt is told, with the loose layers that it turned" {
     "You twist right, and the horn turns.",
     "You push, and the horn sinks deeper.",
   ]
+}
+
+test "a loose layer between two ridges isn't said to turn" {
+  var game =
+    Game(Puzzle.verified(loose_oak(), horn.Pose { reach: 3 }) else panic("it has a way out"))
+  feel = game.attempt(:right)
+  expect attempt(game, :right, feel) == "You twist right, and the horn turns."
 }
 
 test "freedom is told with the score" {
