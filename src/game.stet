@@ -131,8 +131,6 @@ fn Game.way_out(self) -> List<Move> {
   claim route.is_shortest_way(@puzzle.oak, @pose, result)
 
   proof is_never_trapped(self)
-  spec plan = route.Plan { moves: escape(@trail, @puzzle.way_out) }
-  prove route.is_allowed_way(@puzzle.oak, @pose, Move.all, plan.moves)
   route.shortest(@puzzle.oak, @pose) else panic("the search missed a way out")
 }
 

@@ -137,9 +137,7 @@ pub fn Shape.moved(self, pose: Pose, move: Move) -> Pose? {
 pub proof fn opposite_returns(shape: Shape, pose: Pose, move: Move) {
   require pose.reach <= shape.layer_count
 
-  claim if shape.moved(pose, move) is some(next) { shape.moved(next, opposite(move)) == pose } by {
-    cases move
-  }
+  claim if shape.moved(pose, move) is some(next) { shape.moved(next, opposite(move)) == pose }
 }
 
 // The unicorn is never called free while a ridge is still in the tree.

@@ -119,8 +119,6 @@ proof fn still_way_suits_fixed_layers(oak: Oak, fixed: Oak, pose: Pose, moves: [
   claim route.leads_out(fixed, pose, moves)
 
   if moves.first() is some(move) and oak.shape.moved(pose, move) is some(next) {
-    prove fixed.shape.moved(pose, move) == next
-    prove fixed.fits(next)
     still_way_suits_fixed_layers(oak, fixed, next, moves[1..])
   }
 }

@@ -48,7 +48,8 @@ pub proof fn rest_is_shortest(oak: Oak, pose: Pose, route: [Move]) {
   }
 }
 
-// Plays the route, to check it.
+// Plays the route, to check it. The search is proved to pass, so this only guards a build whose
+// claims haven't been proved.
 fn is_way_out(oak: Oak, start: Pose, route: [Move]) -> Bool {
   claim if oak.fits(start) { result == leads_out(oak, start, route) }
 

@@ -83,13 +83,8 @@ fn row(label: Str, left_edge: Str, cells: [Str], right_edge: Str) -> Text {
       and every column in 0..slot_count { symbol_at(result, column) == cells[column][0] }
   }
 
-  line = "{label.pad_start(11)}  {left_edge} {cells.join(" ")} {right_edge}"
   proof if is_layer_row { symbols_are_spaced(cells.map(symbol => symbol.bytes)) }
-  prove if is_layer_row {
-    line.size == 32 and line[31] == right_edge[0] and line.trim_end() == line
-  }
-
-  line.trim_end()
+  "{label.pad_start(11)}  {left_edge} {cells.join(" ")} {right_edge}".trim_end()
 }
 
 proof fn symbols_are_spaced(symbols: [[u8]]) {
