@@ -31,20 +31,38 @@ last line is what the chart says of each move from here.
 
 ## How sure it is
 **Proved**
+- A pull or a push moves every ridge by one layer, and a twist moves it by one place. A layer turns
+  with the horn exactly when it's loose and has a ridge in it.
 - A move succeeds exactly when every ridge has room, unless the horn is already free for a pull, or
   against the heartwood for a push. No ridge is ever inside solid wood.
 - A blocked move changes nothing in the tree.
 - The opposite of a successful move succeeds, and puts everything back.
 - No moves can trap the unicorn: there's a way out from wherever you are.
-- The chart is true of the oak, and of every other oak that would have felt the same so far. It
-  never loses a mark, and a hint doesn't change it. A move that it calls open or blocked is so.
+- The search behind a hint always finds a way out, and a shortest one. So is what's left of it after
+  each of its moves. Putting it into words is only tested.
+- An oak has the layers, and a shortest way out of the length, that NOTES.md gives for its age. Every
+  way out of it has a push, and turns a loose layer.
+- The chart is true of the oak, and of exactly those other oaks that would have felt the same so
+  far. It never loses a mark, and only an attempted move adds one.
+- A move that the chart calls open or blocked is so, and it's called untried only if the marks can't
+  tell. Printing that on the chart's last line is only tested.
+- In each chart that a reply holds, each layer's row has its depth, its ridge, and the chart's marks
+  as they are then, turned as the layer is. So no `.` or `#` is a guess or gives anything away.
+- Each successful move, blocked move and hint is counted once. `undo` and `restart` take moves off
+  the count, and keep the chart and the other two counts. Printing the counts is only tested.
+
+The proofs say nothing of time or memory, or of a search or a growing oak that never comes to an
+end. Those about replies stop at the lines that are handed to `main` to print.
 
 **Checked on every call**
-- Each oak's way out is played through before you're given that oak, and so is each hint's.
+- Each oak's way out is also played through before you're given that oak, and so is each hint's.
+  That check is proved never to fail.
 
 **Only tested**
-- Where a move takes each ridge and loose layer. The proofs take that from the code, and the tests
-  compare it with a separate model of the tree.
-- That the search finds a way out whenever there is one, and a shortest one.
-- That growing an oak comes to an end, with an oak that suits its age and needs a push.
-- Reading commands, drawing the chart, and the wording of hints and messages.
+- That growing an oak and searching it come to an end, and that it has its age's numbers of ridges
+  and loose layers.
+- That a number gives the oak that it always has, and that `--age`, `--number` and `new` lead to it.
+  Four oaks are compared in full, and 72 by the length of their ways out.
+- The chart's rows for the open air and the heartwood. Whole games at each age compare every chart,
+  with its last line, and every score with those of a separate model of the tree.
+- Reading commands, where a line of moves stops, and the wording of hints and messages.
