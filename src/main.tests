@@ -67,6 +67,14 @@ test "undo and restart take moves off the final count, but not hints or blocked 
   })
 }
 
+test "asking for a hint once the unicorn is free doesn't count as taking one" with scenarios {
+  with_game(() => {
+    told = replies("wddssaawwddwww\nhint\nrestart\nwddssaawwddwww")
+    expect told.contains("The unicorn is free, and needs no hints.")
+    expect told.count("You met solid wood 0 times, and took 0 hints.") == 2
+  })
+}
+
 test "new starts every count again" with scenarios {
   with_game(() => {
     told = replies("hint\nwa\nnew 4\nwddssaawwddwww")
