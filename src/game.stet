@@ -28,6 +28,9 @@ pub type Game {
   // Only an attempt can put anything on the chart.
   claim every method except [attempt] { @chart == old @chart }
 
+  // Only `hint` charges for a hint, and it does so only if it gives the player a move.
+  claim every method except [hint] { @hints == old @hints }
+
 // Reversing the trail, from its last move to its first, succeeds and ends at the start.
 spec fn retraces(oak: Oak, pose: Pose, trail: [Move], start: Pose) -> Bool {
   last = trail.last() else return pose == start
@@ -67,7 +70,6 @@ pub fn Game.attempt(edit self, move: Move) -> Feel {
   claim @chart.keeps(old @chart)
   claim @trail == if result is :gave { old @trail + [move] } else { old @trail }
   claim @bumps == old @bumps + if result is :resisted(_) { 1 } else { 0 }
-  claim @hints == old @hints
 
   // The chart rules out every oak that would have felt different, and none that would have felt the
   // same.
@@ -117,10 +119,11 @@ pub fn Game.restart(edit self) {
   @trail.clear()
 }
 
-// Returns a shortest way out from here.
+// Returns a shortest way out from here, which is empty if the horn is free.
 pub fn Game.hint(edit self) -> List<Move> {
   claim route.is_shortest_way(@puzzle.oak, @pose, result)
-  claim identical(self, Game { ..old self, hints: @hints }) and @hints == old @hints + 1
+  claim identical(self, Game { ..old self, hints: @hints })
+  claim @hints == old @hints + if result.is_empty() { 0 } else { 1 }
 
   @hints += 1
   @way_out()

@@ -81,9 +81,12 @@ fn Player.restart(edit self) {
 // Does what the hint's words say, and returns how far away it said that freedom was.
 fn Player.follow_hint(edit self) -> Int {
   told = @say("hint")[0]
-  @hints += 1
-  if @tree.is_free() { return 0 }
+  if @tree.is_free() {
+    expect not told.starts_with("Hint: ")
+    return 0
+  }
 
+  @hints += 1
   words = told.words().map(word => word.trim_suffix("."))
   at = words.find_where(word => Move.from_name(word) is not none) else panic("it names a move")
   times = match words[at + 1] {
