@@ -27,6 +27,7 @@
 - A line of moves stops at the first that fails or frees the horn. If a line has a word that isn't
   understood, none of it is played.
 - A hint gives the first move of a shortest way out, how often to repeat it, and the moves left.
+  Asking for one when the unicorn is free gives none, and isn't counted.
 - Play can go on once the unicorn is free, so that the last pull can be reversed too.
 - `undo` and `restart` take moves off the final count, but keep the chart, and the counts of hints
   and of blocked moves. `new` keeps only the age, unless it's given another.

@@ -125,8 +125,9 @@ pub fn Game.hint(edit self) -> List<Move> {
   claim identical(self, Game { ..old self, hints: @hints })
   claim @hints == old @hints + if result.is_empty() { 0 } else { 1 }
 
-  @hints += 1
-  @way_out()
+  way_out = @way_out()
+  if not way_out.is_empty() { @hints += 1 }
+  way_out
 }
 
 fn Game.way_out(self) -> List<Move> {
