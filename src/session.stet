@@ -25,12 +25,13 @@ pub fn Session.introduction(self) -> List<Text> {
 
 // Returns none if the player quits.
 pub fn Session.respond(edit self, command: Command) -> List<Text>? {
-  // The chart in a reply is that of the game as the command left it.
+  // A reply ends with the chart of the game as the command left it, or else with the score, unless
+  // it's just one message.
   claim if result is some(lines) {
     screen.ends_with_chart(lines, @game) or match command {
-      :moves(_) => @game.pose.is_free()
-      :undo => (old @game).trail.is_empty()
-      :hint | :help => true
+      :moves(_) => ends_with_score(lines, @game)
+      :undo => (old @game).trail.is_empty() and lines.size == 1
+      :hint | :help => lines.size == 1
       :chart | :restart | :new(_, _) | :quit => false
     }
   }
@@ -55,9 +56,14 @@ pub fn Session.respond(edit self, command: Command) -> List<Text>? {
   }
 }
 
+spec fn ends_with_score(lines: [Text], game: Game) -> Bool {
+  score = story.freedom(game)
+  game.pose.is_free() and lines.last_items(score.size) == score
+}
+
 // The moves stop at one that fails or frees the horn, since the rest were planned without knowing.
 fn Session.play(edit self, moves: [Move]) -> List<Text> {
-  claim screen.ends_with_chart(result, @game) or @game.pose.is_free()
+  claim screen.ends_with_chart(result, @game) or ends_with_score(result, @game)
 
   var lines = List<Text>()
   for at, move in moves {
