@@ -62,6 +62,8 @@ pub fn Game.new(take puzzle: Puzzle) -> Game {
 
 pub fn Game.shape(self) -> read Shape { @puzzle.oak.shape }
 
+pub spec fn Game.fits(self, pose: Pose) -> Bool { @puzzle.oak.fits(pose) }
+
 pub fn Game.fewest_moves(self) -> Int { @puzzle.way_out.size }
 
 pub fn Game.attempt(edit self, move: Move) -> Feel {

@@ -38,6 +38,22 @@ pub fn Session.respond(edit self, command: Command) -> List<Text>? {
 
   claim command is :moves(_) | :new(_, _) or @game.chart == (old @game).chart
 
+  // What each command does to the score.
+  spec before = old @game
+  claim match command {
+    :moves(moves) => has_played(before, moves, @game)
+    :undo => @game.trail == before.trail[..max(before.trail.size - 1, 0)]
+      and @game.bumps == before.bumps
+      and @game.hints == before.hints
+    :restart =>
+      @game.trail.is_empty() and @game.bumps == before.bumps and @game.hints == before.hints
+    :hint => @game.trail == before.trail
+      and @game.bumps == before.bumps
+      and @game.hints == before.hints + if before.pose.is_free() { 0 } else { 1 }
+    :new(_, _) => @game.trail.is_empty() and @game.bumps == 0 and @game.hints == 0
+    :chart | :help | :quit => identical(@game, before)
+  }
+
   match command {
     :moves(moves) => @play(moves)
     :undo => @undo()
@@ -61,12 +77,35 @@ spec fn ends_with_score(lines: [Text], game: Game) -> Bool {
   game.pose.is_free() and lines.last_items(score.size) == score
 }
 
+// The trail gains the first moves of the line, and stops short only if the horn was just freed or
+// the next move fails. That move is counted if wood resisted it.
+spec fn has_played(before: Game, moves: [Move], after: Game) -> Bool {
+  made = after.trail.size - before.trail.size
+  if not (0 <= made <= moves.size) { return false }
+
+  is_freed = made > 0 and moves[made - 1] == :pull and after.pose.is_free()
+  after.trail == before.trail + moves[..made]
+    and after.hints == before.hints
+    and if made == moves.size or is_freed {
+      after.bumps == before.bumps
+    } else if after.shape().moved(after.pose, moves[made]) is some(next) {
+      not after.fits(next) and after.bumps == before.bumps + 1
+    } else {
+      after.bumps == before.bumps
+    }
+}
+
 // The moves stop at one that fails or frees the horn, since the rest were planned without knowing.
 fn Session.play(edit self, moves: [Move]) -> List<Text> {
   claim screen.ends_with_chart(result, @game) or ends_with_score(result, @game)
+  claim has_played(old @game, moves, @game)
 
   var lines = List<Text>()
   for at, move in moves {
+    invariant @game.trail == (old @game).trail + moves[..at]
+    invariant @game.bumps == (old @game).bumps and @game.hints == (old @game).hints
+    invariant not (at > 0 and moves[at - 1] == :pull and @game.pose.is_free())
+
     was_free = @game.pose.is_free()
     feel = @game.attempt(move)
     lines.push(story.attempt(@game, move, feel))
