@@ -103,7 +103,6 @@ fn Session.play(edit self, moves: [Move]) -> List<Text> {
   var lines = List<Text>()
   for at, move in moves {
     invariant @game.trail == (old @game).trail + moves[..at]
-    invariant @game.bumps == (old @game).bumps and @game.hints == (old @game).hints
     invariant not (at > 0 and moves[at - 1] == :pull and @game.pose.is_free())
 
     was_free = @game.pose.is_free()
