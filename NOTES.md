@@ -10,6 +10,8 @@
   also establishes that the ridges nearer the bark had room.
 - **May a hint use what the player hasn't learned?** Here, yes. It comes from the real tree, but it
   puts nothing on the chart.
+- **Does a push against the heartwood count as meeting solid wood?** Here, no. The score counts only
+  the moves that a layer resists, since the player can see where the heartwood is.
 
 ## Rules that must always hold
 1. A move succeeds exactly when every ridge has room, so no ridge is ever inside solid wood.
@@ -24,11 +26,14 @@
   10 (3 loose) and 4. Their shortest ways out take 12 to 16, 22 to 29 and 40 to 53 moves.
 - No oak can be escaped without a push, or without turning a loose layer.
 - The horn begins one layer short of the heartwood, which stops any push.
+- `wood at 3` on the chart's last line names the shallowest wood that's known. If the move is tried,
+  a shallower depth that's still unknown may be the one that resists.
 - A line of moves stops at the first that fails or frees the horn. If a line has a word that isn't
   understood, none of it is played.
 - A hint gives the first move of a shortest way out, how often to repeat it, and the moves left.
   Asking for one when the unicorn is free gives none, and isn't counted.
-- Play can go on once the unicorn is free, so that the last pull can be reversed too.
+- Play can go on once the unicorn is free, so that the last pull can be reversed too. The score is
+  told each time that a pull frees it, but not when `undo` does.
 - `undo` and `restart` take moves off the final count, but keep the chart, and the counts of hints
   and of blocked moves. `new` keeps only the age, unless it's given another.
 - Nothing is saved. The end of input ends the game, as `quit` does.

@@ -46,10 +46,12 @@ last line is what the chart says of each move from here.
   far. It never loses a mark, and only an attempted move adds one.
 - A move that the chart calls open or blocked is so, and it's called untried only if the marks can't
   tell. Printing that on the chart's last line is only tested.
-- In each chart that a reply holds, each layer's row has its depth, its ridge, and the chart's marks
+- In the chart that ends a reply, each layer's row has its depth, its ridge, and the chart's marks
   as they are then, turned as the layer is. So no `.` or `#` is a guess or gives anything away.
-- Each successful move, blocked move and hint is counted once. `undo` and `restart` take moves off
-  the count, and keep the chart and the other two counts. Printing the counts is only tested.
+- A line's moves are made in order, and stop short only at one that fails or frees the horn.
+- Each move that succeeds, each that a layer resists and each hint that's given is counted once.
+  `undo` and `restart` take moves off the count, and keep the chart and the other two counts. `new`
+  starts all three again. Printing the counts is only tested.
 
 The proofs say nothing of time or memory, or of a search or a growing oak that never comes to an
 end. Those about replies stop at the lines that are handed to `main` to print.
@@ -65,4 +67,5 @@ end. Those about replies stop at the lines that are handed to `main` to print.
   Four oaks are compared in full, and 72 by the length of their ways out.
 - The chart's rows for the open air and the heartwood. Whole games at each age compare every chart,
   with its last line, and every score with those of a separate model of the tree.
-- Reading commands, where a line of moves stops, and the wording of hints and messages.
+- Reading commands, that a line of moves does stop once the horn is free, and the wording of hints
+  and messages.
