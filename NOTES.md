@@ -1,17 +1,8 @@
 # Notes
 
 ## Open questions about the spec
-- **When does a loose layer turn along with the horn?** Here, only while a ridge is in it. It stays
-  as it was left once the ridge has gone. If it always turned, no twist could ever line a ridge up
-  with one of its notches.
-- **Does the player know which layers are loose?** Here, yes, just as they know the ridges and the
-  number of layers. Only the notches are hidden.
-- **What is felt when several depths resist at once?** Here, only the shallowest. So a blocked move
-  also establishes that the ridges nearer the bark had room.
-- **May a hint use what the player hasn't learned?** Here, yes. It comes from the real tree, but it
-  puts nothing on the chart.
-- **Does a push against the heartwood count as meeting solid wood?** Here, no. The score counts only
-  the moves that a layer resists, since the player can see where the heartwood is.
+- **Is `places fork` refused for its extra word?** The ticket's refusal speaks only of `name`,
+  `forget` and `go`. So here it gets "That isn't a command", as it did before and as `hint fork` does.
 
 ## Rules that must always hold
 1. A move succeeds exactly when every ridge has room, so no ridge is ever inside solid wood.
@@ -20,8 +11,20 @@
 4. Every oak has a way out, and nothing that I do can trap the unicorn.
 5. The chart shows only what my attempts have established, and forgets none of it.
 6. If I follow the hints, I get out by a shortest way.
+7. A walk is never blocked and gives nothing away. It leaves the chart as it was, and would be the
+   same in any oak that fits my chart.
+8. I can always get back to a place that I've named, by the shortest way that my chart shows.
+9. Undoing a walk puts the horn and every loose layer back as they were.
 
 ## Other rules that a player would notice
+- A loose layer turns with the horn only while a ridge is in it, and then stays as it was left.
+- The player knows the ridges, the number of layers and which are loose. Only the notches are hidden.
+- When several depths resist at once, only the shallowest is felt. So a blocked move also
+  establishes that the ridges nearer the bark had room.
+- What `hint` says comes from the real tree, so it may use what the player hasn't learned. It puts
+  nothing on the chart.
+- A push against the heartwood doesn't count as meeting solid wood. Only a move that a layer resists
+  does.
 - A young oak has 5 layers (1 loose) and 2 ridges, an old one 7 (2 loose) and 3, and an ancient one
   10 (3 loose) and 4. Their shortest ways out take 12 to 16, 22 to 29 and 40 to 53 moves.
 - No oak can be escaped without a push, or without turning a loose layer.
@@ -33,7 +36,20 @@
 - A hint gives the first move of a shortest way out, how often to repeat it, and the moves left.
   Asking for one when the unicorn is free gives none, and isn't counted.
 - Play can go on once the unicorn is free, so that the last pull can be reversed too. The score is
-  told each time that a pull frees it, but not when `undo` does.
-- `undo` and `restart` take moves off the final count, but keep the chart, and the counts of hints
-  and of blocked moves. `new` keeps only the age, unless it's given another.
+  told each time that a typed pull or `go out` frees it, but not when `undo` or another walk does.
+- `undo` and `restart` take moves off the final count, but keep the chart, the names, and the counts
+  of hints and of blocked moves. `new` keeps only the age, unless it's given another.
+- A place is the horn's depth and twist, together with how every loose layer is turned.
+- A name is 1 to 20 letters from a to z, typed in either case and shown in lower case. `out` and
+  `untried` are taken. A name that's in use moves to the new place. A place may have several names,
+  and there's no limit on their number.
+- `name`, `forget`, `places` and `go` each stand alone on their line. A refusal changes nothing.
+- A walk makes only moves that the chart calls open, and as few as it can, whether or not the player
+  has been that way. Of equally short walks, it takes the one that comes first where they first
+  differ, in the order pull, push, left, right. It may pass through freedom without stopping.
+- A walk's moves count as typed ones do. `go untried` and `go out` each count as one hint if they make
+  a move. They go by the chart, so `go out` may be longer than the way that `hint` knows.
+- When the latest move on the count is a walk's last, `undo` takes back that whole walk, but not its
+  hint.
+- Walks and `places` feel instant, even in an ancient oak with hundreds of names.
 - Nothing is saved. The end of input ends the game, as `quit` does.
