@@ -123,7 +123,7 @@ pub fn Game.restart(edit self) {
 
 // Returns a shortest way out from here, which is empty if the horn is free.
 pub fn Game.hint(edit self) -> List<Move> {
-  claim route.is_shortest_way(@puzzle.oak, @pose, result)
+  claim route.is_shortest_way(@puzzle.oak, @pose, result, :freedom)
   claim identical(self, Game { ..old self, hints: @hints })
   claim @hints == old @hints + if result.is_empty() { 0 } else { 1 }
 
@@ -134,7 +134,7 @@ pub fn Game.hint(edit self) -> List<Move> {
 
 fn Game.way_out(self) -> List<Move> {
   claim never panics
-  claim route.is_shortest_way(@puzzle.oak, @pose, result)
+  claim route.is_shortest_way(@puzzle.oak, @pose, result, :freedom)
 
   proof is_never_trapped(self)
   route.shortest(@puzzle.oak, @pose) else panic("the search missed a way out")

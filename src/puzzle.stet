@@ -18,12 +18,12 @@ pub type Puzzle {
   pub readonly start: Pose,
   pub readonly way_out: List<Move>,
 }
-  claim @oak.fits(@start) and route.is_shortest_way(@oak, @start, @way_out)
+  claim @oak.fits(@start) and route.is_shortest_way(@oak, @start, @way_out, :freedom)
 
 // Returns none unless the horn fits in the oak and can get out of it.
 pub fn Puzzle.verified(oak: Oak, start: Pose) -> Puzzle? {
   claim if result is some(puzzle) { puzzle.oak == oak and puzzle.start == start }
-  claim if result is none and oak.fits(start) { route.is_trapped(oak, start, Move.all) }
+  claim if result is none and oak.fits(start) { route.is_trapped(oak, start, Move.all, :freedom) }
 
   if start.reach > oak.shape.layer_count or oak.resisting_layer(start) is not none { return none }
   Puzzle { oak, start, way_out: try route.shortest(oak, start) }
@@ -102,7 +102,7 @@ fn Puzzle.needs_a_loose_layer(self) -> Bool {
   prove every plan: route.Plan {
     if route.leads_out(@oak, @start, plan.moves)
         and not turns_a_layer(@oak.shape, @start, plan.moves) {
-      route.is_allowed_way(fixed, @start, Move.all, plan.moves)
+      route.is_allowed_way(fixed, @start, Move.all, plan.moves, :freedom)
     }
   } by {
     still_way_suits_fixed_layers(@oak, fixed, @start, plan.moves)

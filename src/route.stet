@@ -1,92 +1,125 @@
-// Ways out of an oak.
+// Ways through an oak, and out of it.
 part route_proof
 
 import ./horn { Move, Pose }
 import ./oak { Oak }
 
-// Each move of the route succeeds in turn, and they leave the horn free.
+// Where a route has to end.
+pub type Goal = freedom | place(Pose)
+
+pub fn Goal.is_met(self, pose: Pose) -> Bool {
+  match self {
+    :freedom => pose.is_free()
+    :place(place) => pose == place
+  }
+}
+
+// Each move of the route succeeds in turn, and they leave the horn at the goal.
+pub spec fn leads_to(oak: Oak, pose: Pose, route: [Move], goal: Goal) -> Bool {
+  move = route.first() else return goal.is_met(pose)
+  oak.shape.moved(pose, move) is some(next)
+    and oak.fits(next)
+    and leads_to(oak, next, route[1..], goal)
+}
+
 pub spec fn leads_out(oak: Oak, pose: Pose, route: [Move]) -> Bool {
-  move = route.first() else return pose.is_free()
-  oak.shape.moved(pose, move) is some(next) and oak.fits(next) and leads_out(oak, next, route[1..])
+  leads_to(oak, pose, route, :freedom)
 }
 
 // Any list of moves, even one that's too long for code to hold.
 pub spec data Plan { moves: [Move] }
 
-pub spec fn is_allowed_way(oak: Oak, start: Pose, allowed: [Move], route: [Move]) -> Bool {
-  leads_out(oak, start, route) and every move in route { allowed.has(move) }
+pub spec fn is_allowed_way(
+  oak: Oak,
+  start: Pose,
+  allowed: [Move],
+  route: [Move],
+  goal: Goal,
+) -> Bool {
+  leads_to(oak, start, route, goal) and every move in route { allowed.has(move) }
 }
 
-pub spec fn is_trapped(oak: Oak, start: Pose, allowed: [Move]) -> Bool {
-  every plan: Plan { not is_allowed_way(oak, start, allowed, plan.moves) }
+pub spec fn is_trapped(oak: Oak, start: Pose, allowed: [Move], goal: Goal) -> Bool {
+  every plan: Plan { not is_allowed_way(oak, start, allowed, plan.moves, goal) }
 }
 
-// No way out by the allowed moves takes fewer than `count`.
-pub spec fn takes_at_least(oak: Oak, start: Pose, allowed: [Move], count: Int) -> Bool {
+// No way to the goal by the allowed moves takes fewer than `count`.
+pub spec fn takes_at_least(oak: Oak, start: Pose, allowed: [Move], goal: Goal, count: Int) -> Bool {
   every plan: Plan {
-    if is_allowed_way(oak, start, allowed, plan.moves) { plan.moves.size >= count }
+    if is_allowed_way(oak, start, allowed, plan.moves, goal) { plan.moves.size >= count }
   }
 }
 
-pub spec fn is_shortest_way(oak: Oak, start: Pose, route: [Move]) -> Bool {
-  leads_out(oak, start, route) and takes_at_least(oak, start, Move.all, route.size)
+pub spec fn is_shortest_way(oak: Oak, start: Pose, route: [Move], goal: Goal) -> Bool {
+  leads_to(oak, start, route, goal) and takes_at_least(oak, start, Move.all, goal, route.size)
 }
 
 // So someone who follows any part of a hint, and then asks again, still gets out by a shortest way.
 pub proof fn rest_is_shortest(oak: Oak, pose: Pose, route: [Move]) {
-  require is_shortest_way(oak, pose, route), route.size > 0
+  require is_shortest_way(oak, pose, route, :freedom), route.size > 0
 
-  claim oak.shape.moved(pose, route[0]) is some(next) and is_shortest_way(oak, next, route[1..])
+  claim oak.shape.moved(pose, route[0]) is some(next)
+    and is_shortest_way(oak, next, route[1..], :freedom)
 
   if oak.shape.moved(pose, route[0]) is some(next) {
     prove every plan: Plan {
       if leads_out(oak, next, plan.moves) { plan.moves.size >= route.size - 1 }
     } by {
       longer = Plan { moves: [route[0]] + plan.moves }
-      prove is_allowed_way(oak, pose, Move.all, longer.moves)
+      prove is_allowed_way(oak, pose, Move.all, longer.moves, :freedom)
     }
   }
 }
 
 // Plays the route, to check it. The search is proved to pass, so this only guards a build whose
 // claims haven't been proved.
-fn is_way_out(oak: Oak, start: Pose, route: [Move]) -> Bool {
-  claim if oak.fits(start) { result == leads_out(oak, start, route) }
+fn is_way_to(oak: Oak, start: Pose, route: [Move], goal: Goal) -> Bool {
+  claim if oak.fits(start) { result == leads_to(oak, start, route, goal) }
 
   var pose = start
   for done, move in route {
     invariant if oak.fits(start) {
-      oak.fits(pose) and leads_out(oak, start, route) == leads_out(oak, pose, route[done..])
+      oak.fits(pose)
+        and leads_to(oak, start, route, goal) == leads_to(oak, pose, route[done..], goal)
     }
 
     if oak.attempt(edit pose, move) is not :gave { return false }
   }
 
-  pose.is_free()
+  goal.is_met(pose)
 }
 
-// Returns a shortest way out that uses only the allowed moves, or none if there isn't one.
-pub fn shortest(oak: Oak, start: Pose, allowed: [Move] = Move.all) -> List<Move>? {
+// Returns a shortest way to the goal that uses only the allowed moves, or none if there isn't one.
+// Of two that are as short, it's the one whose move comes first in `allowed` where they first
+// differ.
+pub fn shortest(
+  oak: Oak,
+  start: Pose,
+  allowed: [Move] = Move.all,
+  goal: Goal = :freedom,
+) -> List<Move>? {
   proved require oak.fits(start)
 
   claim never panics
   claim match result {
-    some(route) => leads_out(oak, start, route) and takes_at_least(oak, start, allowed, route.size)
-    none => is_trapped(oak, start, allowed)
+    some(route) =>
+      leads_to(oak, start, route, goal) and takes_at_least(oak, start, allowed, goal, route.size)
+    none => is_trapped(oak, start, allowed, goal)
   }
 
-  route = try search(oak, start, allowed)
-  if not is_way_out(oak, start, route) { panic("the search's route doesn't lead out") }
+  route = try search(oak, start, allowed, goal)
+  if not is_way_to(oak, start, route, goal) { panic("the search's route doesn't lead to its goal") }
   route
 }
 
 // A breadth-first search over poses.
-fn search(oak: Oak, start: Pose, allowed: [Move]) -> List<Move>? {
+fn search(oak: Oak, start: Pose, allowed: [Move], goal: Goal) -> List<Move>? {
   proved require oak.fits(start)
 
   claim match result {
-    some(route) => leads_out(oak, start, route) and takes_at_least(oak, start, allowed, route.size)
-    none => is_trapped(oak, start, allowed)
+    some(route) =>
+      leads_to(oak, start, route, goal) and takes_at_least(oak, start, allowed, goal, route.size)
+    none => is_trapped(oak, start, allowed, goal)
   }
 
   var arrived_by = Map<Pose, Move?>(), waiting = Deque<Pose>()
@@ -98,11 +131,11 @@ fn search(oak: Oak, start: Pose, allowed: [Move]) -> List<Move>? {
     invariant distances.get(start) == 0
     invariant are_linked(oak, start, arrived_by, distances)
     invariant is_in_order(distances, waiting.items(), level)
-    invariant is_explored(oak, allowed, distances, waiting.items(), none)
+    invariant is_explored(oak, allowed, goal, distances, waiting.items(), none)
 
     spec level = distance(distances, pose)
-    if pose.is_free() {
-      proof none_is_shorter(oak, start, allowed, distances, level)
+    if goal.is_met(pose) {
+      proof none_is_shorter(oak, start, allowed, goal, distances, level)
       return route_to(oak, pose, arrived_by, proof_only(start), proof_only(distances))
     }
 
@@ -110,8 +143,8 @@ fn search(oak: Oak, start: Pose, allowed: [Move]) -> List<Move>? {
       invariant distances.get(start) == 0 and distances.get(pose) == level
       invariant are_linked(oak, start, arrived_by, distances)
       invariant is_in_order(distances, waiting.items(), level)
-      invariant is_explored(oak, allowed, distances, waiting.items(), pose)
-      invariant is_expanded(oak, allowed[..tried], distances, pose)
+      invariant is_explored(oak, allowed, goal, distances, waiting.items(), pose)
+      invariant is_expanded(oak, allowed[..tried], goal, distances, pose)
 
       var next = pose
       if oak.attempt(edit next, move) is :gave and not arrived_by.has(next) {
@@ -123,7 +156,7 @@ fn search(oak: Oak, start: Pose, allowed: [Move]) -> List<Move>? {
     }
   }
 
-  proof there_is_no_way(oak, start, allowed, distances)
+  proof there_is_no_way(oak, start, allowed, goal, distances)
   none
 }
 
@@ -135,15 +168,15 @@ fn route_to(
   start: ProofOnly<Pose>,
   distances: ProofOnly<Distances>,
 ) -> List<Move> {
-  proved require are_linked(oak, start, arrived_by, distances), distances.has(end), end.is_free()
+  proved require are_linked(oak, start, arrived_by, distances), distances.has(end)
 
-  claim result.size == distance(distances, end) and leads_out(oak, start, result)
+  claim result.size == distance(distances, end) and leads_to(oak, start, result, :place(end))
 
   var route = List<Move>(), pose = end
   while arrived_by[pose] is some(move) {
     invariant distances.has(pose)
       and route.size + distance(distances, pose) == distance(distances, end)
-    invariant leads_out(oak, pose, route.reversed())
+    invariant leads_to(oak, pose, route.reversed(), :place(end))
 
     route.push(move)
     pose = oak.shape.moved(pose, horn.opposite(move)) else panic("every move can be reversed")

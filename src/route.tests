@@ -18,10 +18,26 @@ test "a free horn needs no moves, and a sealed one has no way out" {
   expect shortest(drawn_oak([0], ["########", "........"]), Pose { reach: 2 }) is none
 }
 
+test "a way to a place may pass through freedom, and a place inside solid wood has none" {
+  oak = drawn_oak([0], [".#.#####"])
+  start = Pose { reach: 1 }
+  expect shortest(oak, start, goal: :place(Pose { reach: 1, twist: 2 }))
+    == [:pull, :right, :right, :push]
+  expect shortest(oak, start, goal: :place(Pose { reach: 1, twist: 1 })) is none
+}
+
+test "of equally short ways, it takes the first in the order pull, push, left, right" {
+  oak = drawn_oak([0], List.filled(3, "........"))
+  start = Pose { reach: 2 }
+  expect shortest(oak, start, goal: :place(Pose { reach: 1, twist: 1 })) == [:pull, :right]
+  expect shortest(oak, start, goal: :place(Pose { reach: 3, twist: 4 }))
+    == [:push, :left, :left, :left, :left]
+}
+
 test "the check refuses a route that's blocked or stops short" {
   start = Pose { reach: 2 }
-  expect not is_way_out(detour_oak(), start, [:pull, :pull])
-  expect not is_way_out(detour_oak(), start, [:push, :right, :right, :pull, :pull])
+  expect not is_way_to(detour_oak(), start, [:pull, :pull], :freedom)
+  expect not is_way_to(detour_oak(), start, [:push, :right, :right, :pull, :pull], :freedom)
 }
 
 // Lists the poses that each number of moves can reach, until that finds no more.

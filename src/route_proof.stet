@@ -1,4 +1,4 @@
-// Why the search finds a way out whenever there is one, and a shortest one.
+// Why the search finds a way whenever there is one, and a shortest one.
 part of route
 
 // For each pose that the search has seen, the number of moves by which it got there.
@@ -41,9 +41,10 @@ spec fn is_in_order(distances: Distances, waiting: [Pose], level: Int) -> Bool {
     }
 }
 
-// The pose isn't free, and wherever these moves lead from it has been seen, at most a move further.
-spec fn is_expanded(oak: Oak, moves: [Move], distances: Distances, pose: Pose) -> Bool {
-  not pose.is_free() and every move in moves {
+// The pose isn't the goal, and wherever these moves lead from it has been seen, at most a move
+// further.
+spec fn is_expanded(oak: Oak, moves: [Move], goal: Goal, distances: Distances, pose: Pose) -> Bool {
+  not goal.is_met(pose) and every move in moves {
     if oak.shape.moved(pose, move) is some(next) and oak.fits(next) {
       distances.has(next) and distance(distances, next) <= distance(distances, pose) + 1
     }
@@ -54,66 +55,82 @@ spec fn is_expanded(oak: Oak, moves: [Move], distances: Distances, pose: Pose) -
 spec fn is_explored(
   oak: Oak,
   allowed: [Move],
+  goal: Goal,
   distances: Distances,
   waiting: [Pose],
   current: Pose?,
 ) -> Bool {
   every pose: Pose {
     if distances.has(pose) {
-      current == pose or waiting.has(pose) or is_expanded(oak, allowed, distances, pose)
+      current == pose or waiting.has(pose) or is_expanded(oak, allowed, goal, distances, pose)
     }
   }
 }
 
-spec fn is_expanded_below(oak: Oak, allowed: [Move], distances: Distances, level: Int) -> Bool {
+spec fn is_expanded_below(
+  oak: Oak,
+  allowed: [Move],
+  goal: Goal,
+  distances: Distances,
+  level: Int,
+) -> Bool {
   every pose: Pose {
     if distances.has(pose) and distance(distances, pose) < level {
-      is_expanded(oak, allowed, distances, pose)
+      is_expanded(oak, allowed, goal, distances, pose)
     }
   }
 }
 
-// A way out gets at most one level further with each move, and can't end at an expanded pose.
+// A way to the goal gets at most one level further with each move, and can't end at an expanded
+// pose.
 proof fn way_reaches_level(
   oak: Oak,
   pose: Pose,
   allowed: [Move],
+  goal: Goal,
   distances: Distances,
   level: Int,
   route: [Move],
 ) {
-  require is_expanded_below(oak, allowed, distances, level), distances.has(pose)
-  require is_allowed_way(oak, pose, allowed, route)
+  require is_expanded_below(oak, allowed, goal, distances, level), distances.has(pose)
+  require is_allowed_way(oak, pose, allowed, route, goal)
 
   claim distance(distances, pose) + route.size >= level
 
   if distance(distances, pose) < level
       and route.first() is some(move)
       and oak.shape.moved(pose, move) is some(next) {
-    way_reaches_level(oak, next, allowed, distances, level, route[1..])
+    way_reaches_level(oak, next, allowed, goal, distances, level, route[1..])
   }
 }
 
-proof fn none_is_shorter(oak: Oak, start: Pose, allowed: [Move], distances: Distances, level: Int) {
-  require is_expanded_below(oak, allowed, distances, level), distances.get(start) == 0
+proof fn none_is_shorter(
+  oak: Oak,
+  start: Pose,
+  allowed: [Move],
+  goal: Goal,
+  distances: Distances,
+  level: Int,
+) {
+  require is_expanded_below(oak, allowed, goal, distances, level), distances.get(start) == 0
 
-  claim takes_at_least(oak, start, allowed, level)
+  claim takes_at_least(oak, start, allowed, goal, level)
 
   prove every plan: Plan {
-    if is_allowed_way(oak, start, allowed, plan.moves) { plan.moves.size >= level }
+    if is_allowed_way(oak, start, allowed, plan.moves, goal) { plan.moves.size >= level }
   } by {
-    way_reaches_level(oak, start, allowed, distances, level, plan.moves)
+    way_reaches_level(oak, start, allowed, goal, distances, level, plan.moves)
   }
 }
 
-proof fn there_is_no_way(oak: Oak, start: Pose, allowed: [Move], distances: Distances) {
-  require is_explored(oak, allowed, distances, [], none), distances.get(start) == 0
+proof fn there_is_no_way(oak: Oak, start: Pose, allowed: [Move], goal: Goal, distances: Distances) {
+  require is_explored(oak, allowed, goal, distances, [], none), distances.get(start) == 0
 
-  claim is_trapped(oak, start, allowed)
+  claim is_trapped(oak, start, allowed, goal)
 
   prove every plan: Plan {
-    if is_allowed_way(oak, start, allowed, plan.moves) { false }
+    if is_allowed_way(oak, start, allowed, plan.moves, goal) { false }
   } by {
-    way_reaches_level(oak, start, allowed, distances, plan.moves.size + 1, plan.moves)
+    way_reaches_level(oak, start, allowed, goal, distances, plan.moves.size + 1, plan.moves)
   }
 }
