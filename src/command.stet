@@ -1,9 +1,12 @@
 // Reads a line that the player typed.
 import ./horn { Move }
+import ./place { Name }
 import ./puzzle { Age }
 
 pub type Command =
   | moves(List<Move>)
+  | name(Name)
+  | forget(Name)
   | hint
   | undo
   | restart
@@ -15,6 +18,8 @@ pub type Command =
 pub table Mistake | advice: Str {
   unknown_word    | "That isn't a command. Try pull, push, left, right, hint or help."
   bad_new         | "After new may come an age (young, old or ancient) and then a number, as in: new old 7"
+  bad_name        | "After name, forget or go comes one name of 1 to 20 letters."
+  taken_name      | "The names out and untried are taken."
 }
 
 pub fn parse(line: Str) -> Command {
@@ -27,9 +32,17 @@ pub fn parse(line: Str) -> Command {
     ["restart"] => :restart
     ["help"] | ["?"] => :help
     ["quit"] | ["q"] => :quit
+    ["name", ..] => :name(parse_name(words[1..]))
+    ["forget", ..] => :forget(parse_name(words[1..]))
     ["new", ..] => parse_new(words[1..]) else fail Mistake.bad_new
     else => :moves(parse_moves(words) else fail Mistake.unknown_word)
   }
+}
+
+fn parse_name(words: [Str]) -> Name {
+  [word] = words else fail Mistake.bad_name
+  if word is "out" | "untried" { fail Mistake.taken_name }
+  Name.of(word) else fail Mistake.bad_name
 }
 
 fn parse_new(words: [Str]) -> Command? {

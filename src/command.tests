@@ -15,6 +15,9 @@ test parse {
   "new old"             => :new(:old, none)
   "new 0"               => :new(none, 0)
   "new ancient 12"      => :new(:ancient, 12)
+  " NAME  Fork "        => :name("fork")
+  "name pull"           => :name("pull")
+  "forget z"            => :forget("z")
 }
 
 test "one word that isn't a move spoils the whole line" {
@@ -27,4 +30,19 @@ test "new takes only an age and a number" {
   expect parse(
     each("new elm", "new -1", "new 7 old", "new old 7 8", "new 99999999999999999999")
   ) fails :bad_new
+}
+
+test "a name is one word of 1 to 20 letters from a to z" {
+  verb = each("name", "forget")
+  expect parse("{verb} {"x".repeat(20)}") succeeds
+  rest = each("", "a1", "a-b", "é", "`", "\{", "to fork", "fork w", "out out", "x".repeat(21))
+  expect parse("{verb} {rest}") fails :bad_name
+}
+
+test "out and untried can't be named or forgotten" {
+  expect parse("{each("name", "forget")} {each("out", "untried", "Out")}") fails :taken_name
+}
+
+test "a command about places stands alone on its line" {
+  expect parse(each("w name fork", "pull forget fork")) fails :unknown_word
 }

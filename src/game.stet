@@ -2,6 +2,7 @@
 import ./chart { Chart }
 import ./horn { Move, Pose, Shape, opposite }
 import ./oak { Feel, Oak }
+import ./place { Name }
 import ./puzzle { Puzzle }
 import ./route
 
@@ -10,6 +11,7 @@ pub type Game {
   pub readonly pose: Pose,
   pub readonly chart: Chart,
   pub readonly trail: List<Move> = [],  // the moves that led here, less those that were undone
+  pub readonly places: Map<Name, Pose> = Map(),
   pub readonly bumps: Int = 0,
   pub readonly hints: Int = 0,
 }
@@ -31,6 +33,9 @@ pub type Game {
   // Only `hint` charges for a hint, and it does so only if it gives the player a move.
   claim every method except [hint] { @hints == old @hints }
 
+  // So names outlast undo and restart.
+  claim every method except [name_place, forget] { identical(@places, old @places) }
+
 // Reversing the trail, from its last move to its first, succeeds and ends at the start.
 spec fn retraces(oak: Oak, pose: Pose, trail: [Move], start: Pose) -> Bool {
   last = trail.last() else return pose == start
@@ -51,6 +56,7 @@ proof fn trail_grows(puzzle: Puzzle, pose: Pose, trail: [Move], move: Move, next
 pub fn Game.new(take puzzle: Puzzle) -> Game {
   claim result.puzzle == puzzle and result.pose == puzzle.start
   claim result.trail.is_empty() and result.bumps == 0 and result.hints == 0
+  claim result.places.is_empty()
   claim every other: Oak {
     if other.shape == puzzle.oak.shape {
       result.chart.is_true_of(other) == other.fits(puzzle.start)
@@ -119,6 +125,27 @@ pub fn Game.restart(edit self) {
 
   @pose = @puzzle.start
   @trail.clear()
+}
+
+pub fn Game.name_place(edit self, name: Name) {
+  claim identical(self, Game { ..old self, places: @places })
+  claim @places.get(name) == @pose
+  claim every other: Name {
+    other == name or @places.get(other) == (old @places).get(other)
+  }
+
+  @places[name] = @pose
+}
+
+// Returns false if no place has this name.
+pub fn Game.forget(edit self, name: Name) -> Bool {
+  claim identical(self, Game { ..old self, places: @places })
+  claim result == (old @places).has(name) and not @places.has(name)
+  claim every other: Name {
+    other == name or @places.get(other) == (old @places).get(other)
+  }
+
+  @places.swap_remove(name) is not none
 }
 
 // Returns a shortest way out from here, which is empty if the horn is free.

@@ -147,3 +147,13 @@ test "a reply says what was undone, left untried or mistyped" with scenarios {
     expect replies("help") == "{story.help}\n\n"
   })
 }
+
+test "a name outlasts undo and restart, until it's forgotten or the oak is new" with scenarios {
+  with_game(() => {
+    expect replies("name Fork\nforget FORK\nforget fork")
+      == "This place is now fork.\n\nYou forget fork.\n\nNo place is named fork.\n\n"
+    expect replies("w\nname fork\n{each("undo", "restart")}\nforget fork")
+      .ends_with("You forget fork.\n\n")
+    expect replies("name fork\nnew 4\nforget fork").ends_with("No place is named fork.\n\n")
+  })
+}

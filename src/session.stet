@@ -31,7 +31,7 @@ pub fn Session.respond(edit self, command: Command) -> List<Text>? {
     screen.ends_with_chart(lines, @game) or match command {
       :moves(_) => ends_with_score(lines, @game)
       :undo => (old @game).trail.is_empty() and lines.size == 1
-      :hint | :help => lines.size == 1
+      :name(_) | :forget(_) | :hint | :help => lines.size == 1
       :chart | :restart | :new(_, _) | :quit => false
     }
   }
@@ -51,11 +51,17 @@ pub fn Session.respond(edit self, command: Command) -> List<Text>? {
       and @game.bumps == before.bumps
       and @game.hints == before.hints + if before.pose.is_free() { 0 } else { 1 }
     :new(_, _) => @game.trail.is_empty() and @game.bumps == 0 and @game.hints == 0
+    :name(_) | :forget(_) => has_same_score(before, @game)
     :chart | :help | :quit => identical(@game, before)
   }
 
   match command {
     :moves(moves) => @play(moves)
+    :name(name) => {
+      @game.name_place(name)
+      ["This place is now {name}."]
+    }
+    :forget(name) => [if @game.forget(name) { "You forget {name}." } else { story.no_such(name) }]
     :undo => @undo()
     :hint => [story.hint(@game.hint())]
     :chart => @with_full_chart("This is {@age} oak {@number}.")
@@ -75,6 +81,10 @@ pub fn Session.respond(edit self, command: Command) -> List<Text>? {
 spec fn ends_with_score(lines: [Text], game: Game) -> Bool {
   score = story.freedom(game)
   game.pose.is_free() and lines.last_items(score.size) == score
+}
+
+spec fn has_same_score(before: Game, after: Game) -> Bool {
+  after.trail == before.trail and after.bumps == before.bumps and after.hints == before.hints
 }
 
 // The trail gains the first moves of the line, and stops short only if the horn was just freed or

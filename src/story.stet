@@ -2,6 +2,7 @@
 import ./game { Game }
 import ./horn { Move }
 import ./oak { Feel }
+import ./place { Name }
 import ./screen { depth_name }
 
 pub const opening = """
@@ -20,6 +21,8 @@ pub const help = """
 
     pull, push    (w, s)  move the horn one layer out or in
     left, right   (a, d)  twist the horn by one notch
+    name NAME             name the place where you are, in 1 to 20 letters
+    forget NAME           drop a name
     hint          (h)     ask how a shortest way out begins
     undo          (u)     reverse your last move
     restart               go back to the start, and keep the chart
@@ -29,6 +32,8 @@ pub const help = """
 
   A line may hold several moves, as in "push left left" or "saa".
   They stop at the first that's blocked.
+
+  A place is the horn's depth and twist, and how every loose layer is turned.
   """
 
 table action(move: Move) -> Str {
@@ -77,6 +82,8 @@ pub fn hint(way_out: [Move]) -> Text {
   advice = if first == :push { "go deeper first, and push" } else { action(first) }
   "Hint: {advice} {times}. Freedom is {way_out.size.with_noun("move")} away."
 }
+
+pub fn no_such(name: Name) -> Text { "No place is named {name}." }
 
 pub fn freedom(game: Game) -> List<Text> {
   moves = game.trail.size
