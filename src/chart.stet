@@ -1,4 +1,5 @@
 // What the player has learned. The code here is never given an oak: only its claims speak of one.
+import arrays
 import ./horn { Layer, Move, Pose, Shape, max_layers, slot_count }
 import ./oak { Oak }
 
@@ -82,6 +83,12 @@ spec fn mark_after(before: Mark, was_tried: Bool, layer: Int, resisting: Layer?)
 // Returns the mark of the slot that a ridge takes up in this layer, if one does.
 spec fn Chart.mark_under(self, shape: Shape, pose: Pose, layer: Layer) -> Mark? {
   @marks[layer][try shape.slot_taken(pose, layer)]
+}
+
+// Returns the oak that's solid wherever the chart doesn't show a notch. The moves that it allows
+// are the ones that the chart calls open.
+pub fn Chart.known_oak(self, shape: Shape) -> Oak {
+  Oak { shape, notches: arrays.map(@marks, ring => arrays.map(ring, mark => mark == :notch)) }
 }
 
 pub fn Chart.forecast(self, shape: Shape, pose: Pose, move: Move) -> Forecast {

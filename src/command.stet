@@ -7,6 +7,7 @@ pub type Command =
   | moves(List<Move>)
   | name(Name)
   | forget(Name)
+  | go(Name)
   | hint
   | undo
   | restart
@@ -34,6 +35,7 @@ pub fn parse(line: Str) -> Command {
     ["quit"] | ["q"] => :quit
     ["name", ..] => :name(parse_name(words[1..]))
     ["forget", ..] => :forget(parse_name(words[1..]))
+    ["go", ..] => :go(parse_name(words[1..]))
     ["new", ..] => parse_new(words[1..]) else fail Mistake.bad_new
     else => :moves(parse_moves(words) else fail Mistake.unknown_word)
   }

@@ -17,6 +17,7 @@ test parse {
   "new ancient 12"      => :new(:ancient, 12)
   " NAME  Fork "        => :name("fork")
   "name pull"           => :name("pull")
+  "go W"                => :go("w")
   "forget z"            => :forget("z")
 }
 
@@ -33,7 +34,7 @@ test "new takes only an age and a number" {
 }
 
 test "a name is one word of 1 to 20 letters from a to z" {
-  verb = each("name", "forget")
+  verb = each("name", "forget", "go")
   expect parse("{verb} {"x".repeat(20)}") succeeds
   rest = each("", "a1", "a-b", "é", "`", "\{", "to fork", "fork w", "out out", "x".repeat(21))
   expect parse("{verb} {rest}") fails :bad_name
@@ -44,5 +45,5 @@ test "out and untried can't be named or forgotten" {
 }
 
 test "a command about places stands alone on its line" {
-  expect parse(each("w name fork", "pull forget fork")) fails :unknown_word
+  expect parse(each("w name fork", "pull forget fork", "w go fork")) fails :unknown_word
 }

@@ -148,6 +148,24 @@ pub fn Game.forget(edit self, name: Name) -> Bool {
   @places.swap_remove(name) is not none
 }
 
+// Takes the shortest way that the chart shows, and returns its moves. Returns none if no place has
+// this name.
+pub fn Game.walk(edit self, name: Name) -> List<Move>? {
+  way = try @way_to(name)
+  for move in way {
+    if @puzzle.oak.attempt(edit @pose, move) is not :gave { panic("a walk is never blocked") }
+    @trail.push(move)
+  }
+
+  way
+}
+
+fn Game.way_to(self, name: Name) -> List<Move>? {
+  goal = route.Goal.place(try @places.get(name))
+  route.shortest(@chart.known_oak(@shape()), @pose, goal: goal)
+    else panic("the chart shows a way to every named place")
+}
+
 // Returns a shortest way out from here, which is empty if the horn is free.
 pub fn Game.hint(edit self) -> List<Move> {
   claim route.is_shortest_way(@puzzle.oak, @pose, result, :freedom)

@@ -5,7 +5,7 @@ import ./horn { Move }
 import ./oak { Feel, Oak }
 
 pub data Cell { is_notch: Bool, is_known: Bool }
-pub data Ring { cells: List<Cell>, is_loose: Bool }
+pub data Ring { cells: List<Cell>, is_loose: Bool, turn: Int = 0 }
 pub data Ridge { layer: Int, slot: Int }                  // A layer below 0 is the open air.
 pub data Tree { rings: List<Ring>, ridges: List<Ridge> }  // The tip's ridge is the last.
 
@@ -46,6 +46,7 @@ pub fn Tree.attempt(edit self, move: Move) -> Feel {
     if layer < 0 { continue }
     if down == 0 and @rings[layer].is_loose {
       for at, cell in @rings[layer].cells { after.rings[layer].cells[(at + around) % 8] = cell }
+      after.rings[layer].turn = (@rings[layer].turn + around) % 8
       continue
     }
 
@@ -120,4 +121,45 @@ fn Tree.feel_if_unknown_is_notch(self, is_notch: Bool, move: Move) -> Feel {
   }
 
   guess.attempt(move)
+}
+
+// Where the tip's ridge is, and how each ring is turned.
+pub fn Tree.place(self) -> List<Int> {
+  tip = @ridges[@ridges.size - 1]
+  [tip.layer, tip.slot] + @rings.map(ring => ring.turn)
+}
+
+// A walk, as positions in `walking_order`, and the tree as it would leave it.
+pub data Walked { steps: List<Int>, tree: Tree }
+
+const walking_order = [Move.pull, :push, :left, :right]
+
+pub fn Walked.moves(self) -> List<Move> { @steps.map(step => walking_order[step]) }
+
+// Tries all walks of one length before any that's longer. It compares those that tie, and doesn't
+// rely on the order in which it finds them.
+pub fn Tree.best_walk(self, is_there: fn(Tree) -> Bool) -> Walked? {
+  var ends: List<Walked> = [Walked { steps: [], tree: self }], nearer = Set<List<Int>>()
+  while not ends.is_empty() {
+    arrived = ends.filter(end => is_there(end.tree))
+    if arrived.min_by(end => end.steps) is some(best) { return best }
+    for end in ends { nearer.add(end.tree.place()) }
+
+    var further = Map<List<Int>, Walked>()
+    for end in ends {
+      for step, move in reverse walking_order {
+        if end.tree.feel_if_unknown_is_notch(false, move) is not :gave { continue }
+        var longer = Walked { steps: end.steps + [step], tree: end.tree }
+        expect longer.tree.attempt(move) == :gave
+        place = longer.tree.place()
+        if nearer.has(place) { continue }
+        if further.get(place) is some(rival) and rival.steps < longer.steps { continue }
+        further[place] = longer
+      }
+    }
+
+    ends = further.values()
+  }
+
+  none
 }

@@ -2,6 +2,7 @@
 import ./command { Command }
 import ./game { Game }
 import ./horn { Move }
+import ./place { Name }
 import ./puzzle { Age }
 import ./screen
 import ./story
@@ -31,7 +32,7 @@ pub fn Session.respond(edit self, command: Command) -> List<Text>? {
     screen.ends_with_chart(lines, @game) or match command {
       :moves(_) => ends_with_score(lines, @game)
       :undo => (old @game).trail.is_empty() and lines.size == 1
-      :name(_) | :forget(_) | :hint | :help => lines.size == 1
+      :name(_) | :forget(_) | :go(_) | :hint | :help => lines.size == 1
       :chart | :restart | :new(_, _) | :quit => false
     }
   }
@@ -52,6 +53,7 @@ pub fn Session.respond(edit self, command: Command) -> List<Text>? {
       and @game.hints == before.hints + if before.pose.is_free() { 0 } else { 1 }
     :new(_, _) => @game.trail.is_empty() and @game.bumps == 0 and @game.hints == 0
     :name(_) | :forget(_) => has_same_score(before, @game)
+    :go(_) => @game.bumps == before.bumps and @game.hints == before.hints
     :chart | :help | :quit => identical(@game, before)
   }
 
@@ -62,6 +64,7 @@ pub fn Session.respond(edit self, command: Command) -> List<Text>? {
       ["This place is now {name}."]
     }
     :forget(name) => [if @game.forget(name) { "You forget {name}." } else { story.no_such(name) }]
+    :go(name) => @walk(name)
     :undo => @undo()
     :hint => [story.hint(@game.hint())]
     :chart => @with_full_chart("This is {@age} oak {@number}.")
@@ -130,6 +133,12 @@ fn Session.play(edit self, moves: [Move]) -> List<Text> {
   }
 
   @with_chart(lines)
+}
+
+fn Session.walk(edit self, name: Name) -> List<Text> {
+  way = @game.walk(name) else return [story.no_such(name)]
+  if way.is_empty() { return ["You're there already."] }
+  @with_chart(["You walk {story.keys(way)}."])
 }
 
 fn Session.undo(edit self) -> List<Text> {

@@ -11,6 +11,7 @@ data Player {
   tree: Tree,
   fewest_moves: Int,
   trail: List<Move> = [],
+  places: Map<Text, List<Int>> = Map(),
   bumps: Int = 0,
   hints: Int = 0,
 }
@@ -60,6 +61,41 @@ fn Player.play(edit self, moves: [Move]) {
     }
   }
 
+  @expect_chart(reply)
+}
+
+fn Player.name_place(edit self, name: Str) {
+  expect @say("name {name}") == ["This place is now {name}."]
+  @places[name] = @tree.place()
+}
+
+fn Player.forget(edit self, name: Str) {
+  expect @say("forget {name}")
+    == [if @places.has(name) { "You forget {name}." } else { "No place is named {name}." }]
+  @places.swap_remove(name)
+}
+
+fn spelled(moves: [Move]) -> Text {
+  keys = moves.map(move => ["w", "s", "a", "d"][Int(move)]).join("")
+  if moves.size == 1 { "1 move: {keys}" } else { "{moves.size} moves: {keys}" }
+}
+
+fn Player.go(edit self, name: Str) {
+  reply = @say("go {name}")
+  walked = @tree.best_walk(tree => @places.get(name) == tree.place()) else {
+    expect not @places.has(name) and reply == ["No place is named {name}."]
+    return
+  }
+
+  moves = walked.moves()
+  if moves.is_empty() {
+    expect reply == ["You're there already."]
+    return
+  }
+
+  @tree = walked.tree
+  @trail.extend(moves)
+  expect reply[..2] == ["You walk {spelled(moves)}.", ""]
   @expect_chart(reply)
 }
 
@@ -114,10 +150,14 @@ fn Player.escape(edit self) {
 // Random moves alone stay near the start, so hints take the player through the rest of the oak.
 fn Player.wander(edit self, edit rng: random.Rng, steps: Int) {
   for _ in 0..steps {
-    match rng.below(40) {
+    name = ["fork", "a", "forks"][rng.below(3)]
+    match rng.below(50) {
       0 => @restart()
       1..=4 => @undo()
       5..=14 => _ = @follow_hint()
+      15..=18 => @name_place(name)
+      19 => @forget(name)
+      20..=24 => @go(name)
       else => @play(List.filled_by(rng.between(1, 3), _ => Move.all[rng.below(4)]))
     }
   }
@@ -126,7 +166,7 @@ fn Player.wander(edit self, edit rng: random.Rng, steps: Int) {
 fn expect_to_match_the_model(given: Puzzle, edit rng: random.Rng) {
   var player = Player(given)
   for _ in 0..2 {
-    player.wander(edit rng, 60)
+    player.wander(edit rng, 75)
     player.escape()
   }
 }

@@ -23,6 +23,7 @@ pub const help = """
     left, right   (a, d)  twist the horn by one notch
     name NAME             name the place where you are, in 1 to 20 letters
     forget NAME           drop a name
+    go NAME               walk to a named place
     hint          (h)     ask how a shortest way out begins
     undo          (u)     reverse your last move
     restart               go back to the start, and keep the chart
@@ -34,6 +35,8 @@ pub const help = """
   They stop at the first that's blocked.
 
   A place is the horn's depth and twist, and how every loose layer is turned.
+  A walk makes only moves that the chart calls open, and as few as it can.
+  Its moves count as typed ones do.
   """
 
 table action(move: Move) -> Str {
@@ -81,6 +84,17 @@ pub fn hint(way_out: [Move]) -> Text {
 
   advice = if first == :push { "go deeper first, and push" } else { action(first) }
   "Hint: {advice} {times}. Freedom is {way_out.size.with_noun("move")} away."
+}
+
+table key(move: Move) -> Str {
+  :pull  => "w"
+  :push  => "s"
+  :left  => "a"
+  :right => "d"
+}
+
+pub fn keys(way: [Move]) -> Text {
+  "{way.size.with_noun("move")}: {way.map(move => key(move)).join("")}"
 }
 
 pub fn no_such(name: Name) -> Text { "No place is named {name}." }
