@@ -6,11 +6,18 @@ import ./place { Name }
 import ./puzzle { Puzzle }
 import ./route
 
+// A walk's moves are `trail[began..ended]`.
+data Walk { began: Size, ended: Size }
+
+// The moves by which `undo` went back.
+pub type Undone = move(Move) | walk(List<Move>)
+
 pub type Game {
   puzzle: Puzzle,  // This is private, so that the screen can't give the notches away.
   pub readonly pose: Pose,
   pub readonly chart: Chart,
   pub readonly trail: List<Move> = [],  // the moves that led here, less those that were undone
+  walks: List<Walk> = [],               // the walks that are in the trail, in order
   pub readonly places: Map<Name, Pose> = Map(),
   pub readonly bumps: Int = 0,
   pub readonly hints: Int = 0,
@@ -103,28 +110,46 @@ pub fn Game.attempt(edit self, move: Move) -> Feel {
   feel
 }
 
-// Reverses the last move of the trail, and returns the move that did so.
-pub fn Game.undo(edit self) -> Move? {
+pub spec fn Game.size_after_undo(self) -> Int {
+  if @walks.last() is some(walk) and walk.ended == @trail.size { return walk.began }
+  max(@trail.size - 1, 0)
+}
+
+// Reverses the last move of the trail, or the whole walk if that move ended one.
+pub fn Game.undo(edit self) -> Undone? {
   claim never panics
-  claim identical(self, Game { ..old self, pose: @pose, trail: @trail })
-  claim @trail == (old @trail)[..max((old @trail).size - 1, 0)]
-  claim match (old @trail).last() {
-    some(last) => result == opposite(last) and @shape().moved(old @pose, opposite(last)) == @pose
-    none => result is none and @pose == old @pose
+  claim identical(self, Game { ..old self, pose: @pose, trail: @trail, walks: @walks })
+  claim @trail == (old @trail)[..(old self).size_after_undo()]
+
+  if @trail.is_empty() { return none }
+  if @walks.last() is some(walk) and walk.ended == @trail.size {
+    var way_back = List<Move>()
+    while @trail.size > walk.began {
+      way_back.push(step_back(@puzzle.oak, edit @pose, edit @trail))
+    }
+
+    _ = @walks.pop()
+    return :walk(way_back)
   }
 
-  back = opposite(try @trail.pop())
-  if @puzzle.oak.attempt(edit @pose, back) is not :gave { panic("every move can be reversed") }
+  :move(step_back(@puzzle.oak, edit @pose, edit @trail))
+}
+
+// Reverses the last move of the trail, and returns the move that did so.
+fn step_back(oak: Oak, edit pose: Pose, edit trail: List<Move>) -> Move {
+  back = opposite(trail.remove(trail.size - 1))
+  if oak.attempt(edit pose, back) is not :gave { panic("every move can be reversed") }
   back
 }
 
 // Puts the horn and the loose layers back as they began, and keeps the chart and the counts.
 pub fn Game.restart(edit self) {
-  claim identical(self, Game { ..old self, pose: @pose, trail: @trail })
+  claim identical(self, Game { ..old self, pose: @pose, trail: @trail, walks: @walks })
   claim @pose == @puzzle.start and @trail.is_empty()
 
   @pose = @puzzle.start
   @trail.clear()
+  @walks.clear()
 }
 
 pub fn Game.name_place(edit self, name: Name) {
@@ -152,6 +177,9 @@ pub fn Game.forget(edit self, name: Name) -> Bool {
 // this name.
 pub fn Game.walk(edit self, name: Name) -> List<Move>? {
   way = try @way_to(name)
+  if way.is_empty() { return way }
+
+  @walks.push(Walk { began: @trail.size, ended: @trail.size + way.size })
   for move in way {
     if @puzzle.oak.attempt(edit @pose, move) is not :gave { panic("a walk is never blocked") }
     @trail.push(move)

@@ -20,8 +20,34 @@ test "a hint may call for pushing deeper first" {
 test "undo skips blocked attempts, and stops at the start" {
   var game = game_in(detour_oak(), Pose { reach: 2 })
   expect game.attempt(:push) == :gave and game.attempt(:left) == :resisted(2)
-  expect game.undo() == :pull and game.undo() is none
+  expect game.undo() == :move(:pull) and game.undo() is none
   expect game.pose == Pose { reach: 2 } and game.bumps == 1
+}
+
+test "undo takes back a whole walk, once the moves after it are undone" {
+  var game = game_in(detour_oak(), Pose { reach: 2 })
+  game.name_place("home")
+  for move in [Move.push, :right] { expect game.attempt(move) == :gave }
+  game.name_place("deep")
+  expect game.walk("home") == [:left, :pull] and game.walk("deep") == [:push, :right]
+  expect game.walk("deep") == []
+  expect game.attempt(:right) == :gave and game.attempt(:right) == :resisted(2)
+
+  expect game.undo() == :move(:left)
+  expect game.undo() == :walk([:left, :pull]) and game.pose == Pose { reach: 2 }
+  expect game.undo() == :walk([:push, :right]) and game.pose == Pose { reach: 3, twist: 1 }
+  expect game.undo() == :move(:left) and game.trail == [:push]
+}
+
+test "typed moves aren't taken for a walk that was undone or restarted" {
+  var game = game_in(detour_oak(), Pose { reach: 2 })
+  for move in [Move.push, :right] { expect game.attempt(move) == :gave }
+  game.name_place("deep")
+  game.restart()
+  expect game.walk("deep") == [:push, :right]
+  if each(true, false) { game.restart() } else { _ = game.undo() }
+  for move in [Move.push, :right] { expect game.attempt(move) == :gave }
+  expect game.undo() == :move(:left)
 }
 
 test "after any wandering, each hint is one move nearer to freedom" (seed: u32, moves: List<Move>) {
@@ -39,7 +65,7 @@ test "the game feels and charts as the model does" (seed: u32) {
   var rng = random.new(seed), game = random_game(edit rng)
   var tree = Tree(game.puzzle.oak, game.pose.reach)
   for _ in 0..200 {
-    if rng.chance(0.2) and game.undo() is some(back) {
+    if rng.chance(0.2) and game.undo() is some(:move(back)) {
       expect tree.attempt(back) == :gave
     } else {
       move = Move.all[rng.below(4)]

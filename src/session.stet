@@ -43,7 +43,7 @@ pub fn Session.respond(edit self, command: Command) -> List<Text>? {
   spec before = old @game
   claim match command {
     :moves(moves) => has_played(before, moves, @game)
-    :undo => @game.trail == before.trail[..max(before.trail.size - 1, 0)]
+    :undo => @game.trail == before.trail[..before.size_after_undo()]
       and @game.bumps == before.bumps
       and @game.hints == before.hints
     :restart =>
@@ -142,8 +142,11 @@ fn Session.walk(edit self, name: Name) -> List<Text> {
 }
 
 fn Session.undo(edit self) -> List<Text> {
-  back = @game.undo() else return ["There's no move to undo."]
-  @with_chart([story.attempt(@game, back, :gave)])
+  undone = @game.undo() else return ["There's no move to undo."]
+  match undone {
+    :move(back) => @with_chart([story.attempt(@game, back, :gave)])
+    :walk(way_back) => @with_chart(["You walk back {story.keys(way_back)}."])
+  }
 }
 
 fn Session.with_chart(self, lines: [Text]) -> List<Text> {

@@ -4,13 +4,16 @@ import ./model { Tree }
 import ./puzzle { Puzzle }
 import ./samples { random_oak, random_start }
 
+// A move that was typed, or a whole walk, with the place where it began.
+data Leg { moves: List<Move>, is_walk: Bool, began_at: List<Int> }
+
 // Someone who plays a session, and does the same to the model. The session's own trail and counts
 // are never read.
 data Player {
   session: Session,
   tree: Tree,
   fewest_moves: Int,
-  trail: List<Move> = [],
+  legs: List<Leg> = [],
   places: Map<Text, List<Int>> = Map(),
   bumps: Int = 0,
   hints: Int = 0,
@@ -28,6 +31,8 @@ fn Player.new(given: Puzzle) -> Player {
   player
 }
 
+fn Player.move_count(self) -> Int { @legs.sum(leg => leg.moves.size) }
+
 fn Player.say(edit self, line: Str) -> List<Text> {
   order = command.parse(line) catch _ { panic("the player makes no mistakes") }
   @session.respond(order) else panic("the player doesn't quit")
@@ -43,6 +48,7 @@ fn Player.play(edit self, moves: [Move]) {
   reply = @say(moves.map(move => "{move}").join(" "))
   for at, move in moves {
     was_free = @tree.is_free()
+    began_at = @tree.place()
     feel = @tree.attempt(move)
     if feel is :resisted(layer) {
       @bumps += 1
@@ -51,10 +57,10 @@ fn Player.play(edit self, moves: [Move]) {
 
     expect reply[at].contains(", and ") == (feel is :gave)
     if feel is not :gave { break }
-    @trail.push(move)
+    @legs.push(Leg { moves: [move], is_walk: false, began_at })
     if @tree.is_free() and not was_free {
-      expect reply[at + 2].starts_with("Your way out took {@trail.size} move")
-      expect reply[at + 2].ends_with("none is shorter.") == (@trail.size == @fewest_moves)
+      expect reply[at + 2].starts_with("Your way out took {@move_count()} move")
+      expect reply[at + 2].ends_with("none is shorter.") == (@move_count() == @fewest_moves)
       expect reply[at + 3].starts_with("You met solid wood {@bumps} time")
       expect reply[at + 3].contains(", and took {@hints} hint")
       return @expect_chart(@say("chart"))
@@ -93,16 +99,24 @@ fn Player.go(edit self, name: Str) {
     return
   }
 
+  @legs.push(Leg { moves, is_walk: true, began_at: @tree.place() })
   @tree = walked.tree
-  @trail.extend(moves)
   expect reply[..2] == ["You walk {spelled(moves)}.", ""]
   @expect_chart(reply)
 }
 
+fn Player.take_back(edit self, leg: Leg) -> List<Move> {
+  way_back = leg.moves.reversed().map(move => opposite(move))
+  for move in way_back { expect @tree.attempt(move) == :gave }
+  expect @tree.place() == leg.began_at
+  way_back
+}
+
 fn Player.undo(edit self) {
   reply = @say("undo")
-  if @trail.pop() is some(last) {
-    expect @tree.attempt(opposite(last)) == :gave
+  if @legs.pop() is some(last) {
+    way_back = @take_back(last)
+    expect (reply[..2] == ["You walk back {spelled(way_back)}.", ""]) == last.is_walk
     @expect_chart(reply)
   } else {
     expect reply == ["There's no move to undo."]
@@ -110,7 +124,7 @@ fn Player.undo(edit self) {
 }
 
 fn Player.restart(edit self) {
-  while @trail.pop() is some(last) { expect @tree.attempt(opposite(last)) == :gave }
+  while @legs.pop() is some(last) { _ = @take_back(last) }
   @expect_chart(@say("restart"))
 }
 
@@ -131,18 +145,18 @@ fn Player.follow_hint(edit self) -> Int {
     count => count.to_int() else panic("it says how often")
   }
 
-  before = @trail.size
+  before = @move_count()
   @play(List.filled(times, Move.from_name(words[at]) else panic("it was found")))
-  expect @trail.size == before + times
+  expect @move_count() == before + times
   words[words.size - 3].to_int() else panic("it says how far")
 }
 
 fn Player.escape(edit self) {
   var promised_end: Int? = none
   while not @tree.is_free() {
-    end = @trail.size + @follow_hint()
-    expect end == (promised_end else end) and @trail.size <= end
-    expect @tree.is_free() == (@trail.size == end)
+    end = @move_count() + @follow_hint()
+    expect end == (promised_end else end) and @move_count() <= end
+    expect @tree.is_free() == (@move_count() == end)
     promised_end = end
   }
 }

@@ -25,7 +25,7 @@ pub const help = """
     forget NAME           drop a name
     go NAME               walk to a named place
     hint          (h)     ask how a shortest way out begins
-    undo          (u)     reverse your last move
+    undo          (u)     reverse your last move, or your whole last walk
     restart               go back to the start, and keep the chart
     chart         (c)     show the chart again
     new [AGE] [NUMBER]    try another oak: young, old or ancient
