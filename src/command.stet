@@ -7,6 +7,7 @@ pub type Command =
   | moves(List<Move>)
   | name(Name)
   | forget(Name)
+  | places
   | go(Name)
   | hint
   | undo
@@ -30,6 +31,7 @@ pub fn parse(line: Str) -> Command {
     [] | ["chart"] | ["c"] => :chart
     ["hint"] | ["h"] => :hint
     ["undo"] | ["u"] => :undo
+    ["places"] => :places
     ["restart"] => :restart
     ["help"] | ["?"] => :help
     ["quit"] | ["q"] => :quit

@@ -18,6 +18,7 @@ test parse {
   " NAME  Fork "        => :name("fork")
   "name pull"           => :name("pull")
   "go W"                => :go("w")
+  "Places"              => :places
   "forget z"            => :forget("z")
 }
 
@@ -45,5 +46,7 @@ test "out and untried can't be named or forgotten" {
 }
 
 test "a command about places stands alone on its line" {
-  expect parse(each("w name fork", "pull forget fork", "w go fork")) fails :unknown_word
+  expect parse(
+    each("w name fork", "pull forget fork", "w go fork", "places fork", "w places")
+  ) fails :unknown_word
 }

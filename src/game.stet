@@ -173,6 +173,13 @@ pub fn Game.forget(edit self, name: Name) -> Bool {
   @places.swap_remove(name) is not none
 }
 
+// Returns the names in alphabetical order, each with the length of the walk there.
+pub fn Game.distances(self) -> List<(Name, Int)> {
+  names = @places.keys().sorted()
+  found = route.distances_to(@chart.known_oak(@shape()), @pose, names.map(name => @places[name]))
+  List.filled_by(names.size, i => (names[i], found[i] else panic("every place can be reached")))
+}
+
 // Takes the shortest way that the chart shows, and returns its moves. Returns none if no place has
 // this name.
 pub fn Game.walk(edit self, name: Name) -> List<Move>? {

@@ -4,13 +4,14 @@ part route_proof
 import ./horn { Move, Pose }
 import ./oak { Oak }
 
-// Where a route has to end.
-pub type Goal = freedom | place(Pose)
+// Where a route has to end. A search for `nowhere` sees every pose that can be reached.
+pub type Goal = freedom | place(Pose) | nowhere
 
 pub fn Goal.is_met(self, pose: Pose) -> Bool {
   match self {
     :freedom => pose.is_free()
     :place(place) => pose == place
+    :nowhere => false
   }
 }
 
@@ -107,18 +108,42 @@ pub fn shortest(
     none => is_trapped(oak, start, allowed, goal)
   }
 
-  route = try search(oak, start, allowed, goal)
+  seen = search(oak, start, allowed, goal)
+  route = route_to(oak, try seen.found, seen.arrived_by, proof_only(start), seen.distances)
   if not is_way_to(oak, start, route, goal) { panic("the search's route doesn't lead to its goal") }
   route
 }
 
-// A breadth-first search over poses.
-fn search(oak: Oak, start: Pose, allowed: [Move], goal: Goal) -> List<Move>? {
+// Returns the length of a shortest way to each place, or none if there's no way. One search serves
+// for all of them.
+pub fn distances_to(oak: Oak, start: Pose, places: [Pose]) -> List<Int?> {
   proved require oak.fits(start)
 
-  claim match result {
-    some(route) =>
-      leads_to(oak, start, route, goal) and takes_at_least(oak, start, allowed, goal, route.size)
+  seen = search(oak, start, Move.all, :nowhere)
+  var lengths = List<Int?>()
+  for place in places {
+    if seen.arrived_by.has(place) {
+      lengths.push(route_to(oak, place, seen.arrived_by, proof_only(start), seen.distances).size)
+    } else {
+      lengths.push(none)
+    }
+  }
+
+  lengths
+}
+
+// The poses that a search has seen, and the one that met its goal.
+data Search { arrived_by: Map<Pose, Move?>, distances: ProofOnly<Distances>, found: Pose? }
+
+// A breadth-first search over poses.
+fn search(oak: Oak, start: Pose, allowed: [Move], goal: Goal) -> Search {
+  proved require oak.fits(start)
+
+  claim are_linked(oak, start, result.arrived_by, result.distances)
+  claim match result.found {
+    some(end) => goal.is_met(end)
+      and result.distances.has(end)
+      and takes_at_least(oak, start, allowed, goal, distance(result.distances, end))
     none => is_trapped(oak, start, allowed, goal)
   }
 
@@ -136,7 +161,7 @@ fn search(oak: Oak, start: Pose, allowed: [Move], goal: Goal) -> List<Move>? {
     spec level = distance(distances, pose)
     if goal.is_met(pose) {
       proof none_is_shorter(oak, start, allowed, goal, distances, level)
-      return route_to(oak, pose, arrived_by, proof_only(start), proof_only(distances))
+      return Search { arrived_by, distances: proof_only(distances), found: pose }
     }
 
     for tried, move in allowed {
@@ -157,7 +182,7 @@ fn search(oak: Oak, start: Pose, allowed: [Move], goal: Goal) -> List<Move>? {
   }
 
   proof there_is_no_way(oak, start, allowed, goal, distances)
-  none
+  Search { arrived_by, distances: proof_only(distances), found: none }
 }
 
 // Moves are reversible, so the last move into each pose is enough to find the pose before it.

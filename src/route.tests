@@ -26,6 +26,11 @@ test "a way to a place may pass through freedom, and a place inside solid wood h
   expect shortest(oak, start, goal: :place(Pose { reach: 1, twist: 1 })) is none
 }
 
+test "one search gives the distance to each place" {
+  places = [Pose { reach: 1, twist: 2 }, Pose { reach: 1, twist: 1 }, Pose { reach: 1 }]
+  expect distances_to(drawn_oak([0], [".#.#####"]), Pose { reach: 1 }, places) == [4, none, 0]
+}
+
 test "of equally short ways, it takes the first in the order pull, push, left, right" {
   oak = drawn_oak([0], List.filled(3, "........"))
   start = Pose { reach: 2 }

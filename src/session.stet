@@ -33,6 +33,7 @@ pub fn Session.respond(edit self, command: Command) -> List<Text>? {
       :moves(_) => ends_with_score(lines, @game)
       :undo => (old @game).trail.is_empty() and lines.size == 1
       :name(_) | :forget(_) | :go(_) | :hint | :help => lines.size == 1
+      :places => lines == story.places(@game.distances())
       :chart | :restart | :new(_, _) | :quit => false
     }
   }
@@ -54,7 +55,7 @@ pub fn Session.respond(edit self, command: Command) -> List<Text>? {
     :new(_, _) => @game.trail.is_empty() and @game.bumps == 0 and @game.hints == 0
     :name(_) | :forget(_) => has_same_score(before, @game)
     :go(_) => @game.bumps == before.bumps and @game.hints == before.hints
-    :chart | :help | :quit => identical(@game, before)
+    :places | :chart | :help | :quit => identical(@game, before)
   }
 
   match command {
@@ -64,6 +65,7 @@ pub fn Session.respond(edit self, command: Command) -> List<Text>? {
       ["This place is now {name}."]
     }
     :forget(name) => [if @game.forget(name) { "You forget {name}." } else { story.no_such(name) }]
+    :places => story.places(@game.distances())
     :go(name) => @walk(name)
     :undo => @undo()
     :hint => [story.hint(@game.hint())]

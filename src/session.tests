@@ -81,6 +81,20 @@ fn Player.forget(edit self, name: Str) {
   @places.swap_remove(name)
 }
 
+fn Player.list_places(edit self) {
+  var lines = List<Text>()
+  for name, place in @places {
+    walked = @tree.best_walk(tree => tree.place() == place) else panic("there's a way back")
+    lines.push(match walked.steps.size {
+      0 => "{name}: here"
+      1 => "{name}: 1 move away"
+      count => "{name}: {count} moves away"
+    })
+  }
+
+  expect @say("places") == if lines.is_empty() { ["No place has a name."] } else { lines.sorted() }
+}
+
 fn spelled(moves: [Move]) -> Text {
   keys = moves.map(move => ["w", "s", "a", "d"][Int(move)]).join("")
   if moves.size == 1 { "1 move: {keys}" } else { "{moves.size} moves: {keys}" }
@@ -165,13 +179,14 @@ fn Player.escape(edit self) {
 fn Player.wander(edit self, edit rng: random.Rng, steps: Int) {
   for _ in 0..steps {
     name = ["fork", "a", "forks"][rng.below(3)]
-    match rng.below(50) {
+    match rng.below(51) {
       0 => @restart()
       1..=4 => @undo()
       5..=14 => _ = @follow_hint()
       15..=18 => @name_place(name)
       19 => @forget(name)
       20..=24 => @go(name)
+      25 => @list_places()
       else => @play(List.filled_by(rng.between(1, 3), _ => Move.all[rng.below(4)]))
     }
   }

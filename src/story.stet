@@ -23,6 +23,7 @@ pub const help = """
     left, right   (a, d)  twist the horn by one notch
     name NAME             name the place where you are, in 1 to 20 letters
     forget NAME           drop a name
+    places                list the names, and how far away each place is
     go NAME               walk to a named place
     hint          (h)     ask how a shortest way out begins
     undo          (u)     reverse your last move, or your whole last walk
@@ -95,6 +96,13 @@ table key(move: Move) -> Str {
 
 pub fn keys(way: [Move]) -> Text {
   "{way.size.with_noun("move")}: {way.map(move => key(move)).join("")}"
+}
+
+pub fn places(distances: [(Name, Int)]) -> List<Text> {
+  if distances.is_empty() { return ["No place has a name."] }
+  distances.map(((name, moves)) => {
+    if moves == 0 { "{name}: here" } else { "{name}: {moves.with_noun("move")} away" }
+  })
 }
 
 pub fn no_such(name: Name) -> Text { "No place is named {name}." }
