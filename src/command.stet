@@ -1,6 +1,6 @@
 // Reads a line that the player typed.
 import ./horn { Move }
-import ./place { Name }
+import ./place { Destination, Name }
 import ./puzzle { Age }
 
 pub type Command =
@@ -8,7 +8,7 @@ pub type Command =
   | name(Name)
   | forget(Name)
   | places
-  | go(Name)
+  | go(Destination)
   | hint
   | undo
   | restart
@@ -37,7 +37,9 @@ pub fn parse(line: Str) -> Command {
     ["quit"] | ["q"] => :quit
     ["name", ..] => :name(parse_name(words[1..]))
     ["forget", ..] => :forget(parse_name(words[1..]))
-    ["go", ..] => :go(parse_name(words[1..]))
+    ["go", "untried"] => :go(:untried)
+    ["go", "out"] => :go(:out)
+    ["go", ..] => :go(:named(parse_name(words[1..])))
     ["new", ..] => parse_new(words[1..]) else fail Mistake.bad_new
     else => :moves(parse_moves(words) else fail Mistake.unknown_word)
   }

@@ -17,7 +17,9 @@ test parse {
   "new ancient 12"      => :new(:ancient, 12)
   " NAME  Fork "        => :name("fork")
   "name pull"           => :name("pull")
-  "go W"                => :go("w")
+  "go W"                => :go(:named("w"))
+  "go untried"          => :go(:untried)
+  "GO OUT"              => :go(:out)
   "Places"              => :places
   "forget z"            => :forget("z")
 }

@@ -2,9 +2,9 @@
 import ./chart { Chart }
 import ./horn { Move, Pose, Shape, opposite }
 import ./oak { Feel, Oak }
-import ./place { Name }
+import ./place { Destination, Name }
 import ./puzzle { Puzzle }
-import ./route
+import ./route { Goal }
 
 // A walk's moves are `trail[began..ended]`.
 data Walk { began: Size, ended: Size }
@@ -37,8 +37,8 @@ pub type Game {
   // Only an attempt can put anything on the chart.
   claim every method except [attempt] { @chart == old @chart }
 
-  // Only `hint` charges for a hint, and it does so only if it gives the player a move.
-  claim every method except [hint] { @hints == old @hints }
+  // Only `hint` and `walk` charge for a hint, and they do so only if they give the player a move.
+  claim every method except [hint, walk] { @hints == old @hints }
 
   // So names outlast undo and restart.
   claim every method except [name_place, forget] { identical(@places, old @places) }
@@ -180,12 +180,17 @@ pub fn Game.distances(self) -> List<(Name, Int)> {
   List.filled_by(names.size, i => (names[i], found[i] else panic("every place can be reached")))
 }
 
-// Takes the shortest way that the chart shows, and returns its moves. Returns none if no place has
-// this name.
-pub fn Game.walk(edit self, name: Name) -> List<Move>? {
-  way = try @way_to(name)
+// Takes the shortest way that the chart shows, and returns its moves. Returns none if it shows no
+// way there, or if no place has that name.
+pub fn Game.walk(edit self, destination: Destination) -> List<Move>? {
+  claim @hints
+    == old @hints
+      + if destination is :untried | :out and result is some(way) and way.size > 0 { 1 } else { 0 }
+
+  way = try @way_to(destination)
   if way.is_empty() { return way }
 
+  if destination is :untried | :out { @hints += 1 }
   @walks.push(Walk { began: @trail.size, ended: @trail.size + way.size })
   for move in way {
     if @puzzle.oak.attempt(edit @pose, move) is not :gave { panic("a walk is never blocked") }
@@ -195,10 +200,16 @@ pub fn Game.walk(edit self, name: Name) -> List<Move>? {
   way
 }
 
-fn Game.way_to(self, name: Name) -> List<Move>? {
-  goal = route.Goal.place(try @places.get(name))
-  route.shortest(@chart.known_oak(@shape()), @pose, goal: goal)
-    else panic("the chart shows a way to every named place")
+fn Game.way_to(self, destination: Destination) -> List<Move>? {
+  route.shortest(@chart.known_oak(@shape()), @pose, goal: try @goal_for(destination))
+}
+
+fn Game.goal_for(self, destination: Destination) -> Goal? {
+  match destination {
+    :named(name) => :place(try @places.get(name))
+    :untried => :untried_on(@chart)
+    :out => :freedom
+  }
 }
 
 // Returns a shortest way out from here, which is empty if the horn is free.

@@ -29,8 +29,9 @@ test "undo takes back a whole walk, once the moves after it are undone" {
   game.name_place("home")
   for move in [Move.push, :right] { expect game.attempt(move) == :gave }
   game.name_place("deep")
-  expect game.walk("home") == [:left, :pull] and game.walk("deep") == [:push, :right]
-  expect game.walk("deep") == []
+  expect game.walk(:named("home")) == [:left, :pull]
+    and game.walk(:named("deep")) == [:push, :right]
+  expect game.walk(:named("deep")) == []
   expect game.attempt(:right) == :gave and game.attempt(:right) == :resisted(2)
 
   expect game.undo() == :move(:left)
@@ -44,7 +45,7 @@ test "typed moves aren't taken for a walk that was undone or restarted" {
   for move in [Move.push, :right] { expect game.attempt(move) == :gave }
   game.name_place("deep")
   game.restart()
-  expect game.walk("deep") == [:push, :right]
+  expect game.walk(:named("deep")) == [:push, :right]
   if each(true, false) { game.restart() } else { _ = game.undo() }
   for move in [Move.push, :right] { expect game.attempt(move) == :gave }
   expect game.undo() == :move(:left)

@@ -157,3 +157,14 @@ test "a name outlasts undo and restart, until it's forgotten or the oak is new" 
     expect replies("name fork\nnew 4\nforget fork").ends_with("No place is named fork.\n\n")
   })
 }
+
+test "help explains the commands about places, and says which count as hints" with scenarios {
+  with_game(() => {
+    told = replies("help")
+    for usage in ["name NAME", "forget NAME", "places", "go NAME", "go untried", "go out"] {
+      expect told.contains("\n  {usage}  ")
+    }
+
+    expect told.contains(`"go untried" and "go out" each count as` + "\none hint")
+  })
+}

@@ -112,6 +112,10 @@ fn Tree.forecast(self, move: Move) -> Text {
   }
 }
 
+pub fn Tree.untried_move(self) -> Move? {
+  Move.all.first_where(move => @forecast(move) == "untried")
+}
+
 fn Tree.feel_if_unknown_is_notch(self, is_notch: Bool, move: Move) -> Feel {
   var guess = copy self
   for edit ring in guess.rings {

@@ -1,23 +1,25 @@
 // Ways through an oak, and out of it.
 part route_proof
 
-import ./horn { Move, Pose }
+import ./chart { Chart }
+import ./horn { Move, Pose, Shape }
 import ./oak { Oak }
 
 // Where a route has to end. A search for `nowhere` sees every pose that can be reached.
-pub type Goal = freedom | place(Pose) | nowhere
+pub type Goal = freedom | place(Pose) | untried_on(Chart) | nowhere
 
-pub fn Goal.is_met(self, pose: Pose) -> Bool {
+pub fn Goal.is_met(self, shape: Shape, pose: Pose) -> Bool {
   match self {
     :freedom => pose.is_free()
     :place(place) => pose == place
+    :untried_on(chart) => Move.all.any(move => chart.forecast(shape, pose, move) is :untried)
     :nowhere => false
   }
 }
 
 // Each move of the route succeeds in turn, and they leave the horn at the goal.
 pub spec fn leads_to(oak: Oak, pose: Pose, route: [Move], goal: Goal) -> Bool {
-  move = route.first() else return goal.is_met(pose)
+  move = route.first() else return goal.is_met(oak.shape, pose)
   oak.shape.moved(pose, move) is some(next)
     and oak.fits(next)
     and leads_to(oak, next, route[1..], goal)
@@ -87,7 +89,7 @@ fn is_way_to(oak: Oak, start: Pose, route: [Move], goal: Goal) -> Bool {
     if oak.attempt(edit pose, move) is not :gave { return false }
   }
 
-  goal.is_met(pose)
+  goal.is_met(oak.shape, pose)
 }
 
 // Returns a shortest way to the goal that uses only the allowed moves, or none if there isn't one.
@@ -141,7 +143,7 @@ fn search(oak: Oak, start: Pose, allowed: [Move], goal: Goal) -> Search {
 
   claim are_linked(oak, start, result.arrived_by, result.distances)
   claim match result.found {
-    some(end) => goal.is_met(end)
+    some(end) => goal.is_met(oak.shape, end)
       and result.distances.has(end)
       and takes_at_least(oak, start, allowed, goal, distance(result.distances, end))
     none => is_trapped(oak, start, allowed, goal)
@@ -159,7 +161,7 @@ fn search(oak: Oak, start: Pose, allowed: [Move], goal: Goal) -> Search {
     invariant is_explored(oak, allowed, goal, distances, waiting.items(), none)
 
     spec level = distance(distances, pose)
-    if goal.is_met(pose) {
+    if goal.is_met(oak.shape, pose) {
       proof none_is_shorter(oak, start, allowed, goal, distances, level)
       return Search { arrived_by, distances: proof_only(distances), found: pose }
     }

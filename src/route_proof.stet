@@ -44,7 +44,7 @@ spec fn is_in_order(distances: Distances, waiting: [Pose], level: Int) -> Bool {
 // The pose isn't the goal, and wherever these moves lead from it has been seen, at most a move
 // further.
 spec fn is_expanded(oak: Oak, moves: [Move], goal: Goal, distances: Distances, pose: Pose) -> Bool {
-  not goal.is_met(pose) and every move in moves {
+  not goal.is_met(oak.shape, pose) and every move in moves {
     if oak.shape.moved(pose, move) is some(next) and oak.fits(next) {
       distances.has(next) and distance(distances, next) <= distance(distances, pose) + 1
     }

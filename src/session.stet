@@ -2,7 +2,7 @@
 import ./command { Command }
 import ./game { Game }
 import ./horn { Move }
-import ./place { Name }
+import ./place { Destination }
 import ./puzzle { Age }
 import ./screen
 import ./story
@@ -32,7 +32,8 @@ pub fn Session.respond(edit self, command: Command) -> List<Text>? {
     screen.ends_with_chart(lines, @game) or match command {
       :moves(_) => ends_with_score(lines, @game)
       :undo => (old @game).trail.is_empty() and lines.size == 1
-      :name(_) | :forget(_) | :go(_) | :hint | :help => lines.size == 1
+      :go(destination) => lines.size == 1 or (destination is :out and ends_with_score(lines, @game))
+      :name(_) | :forget(_) | :hint | :help => lines.size == 1
       :places => lines == story.places(@game.distances())
       :chart | :restart | :new(_, _) | :quit => false
     }
@@ -54,7 +55,9 @@ pub fn Session.respond(edit self, command: Command) -> List<Text>? {
       and @game.hints == before.hints + if before.pose.is_free() { 0 } else { 1 }
     :new(_, _) => @game.trail.is_empty() and @game.bumps == 0 and @game.hints == 0
     :name(_) | :forget(_) => has_same_score(before, @game)
-    :go(_) => @game.bumps == before.bumps and @game.hints == before.hints
+    :go(:named(_)) => @game.bumps == before.bumps and @game.hints == before.hints
+    :go(:untried | :out) => @game.bumps == before.bumps
+      and @game.hints == before.hints + if @game.trail == before.trail { 0 } else { 1 }
     :places | :chart | :help | :quit => identical(@game, before)
   }
 
@@ -66,7 +69,7 @@ pub fn Session.respond(edit self, command: Command) -> List<Text>? {
     }
     :forget(name) => [if @game.forget(name) { "You forget {name}." } else { story.no_such(name) }]
     :places => story.places(@game.distances())
-    :go(name) => @walk(name)
+    :go(destination) => @walk(destination)
     :undo => @undo()
     :hint => [story.hint(@game.hint())]
     :chart => @with_full_chart("This is {@age} oak {@number}.")
@@ -137,10 +140,11 @@ fn Session.play(edit self, moves: [Move]) -> List<Text> {
   @with_chart(lines)
 }
 
-fn Session.walk(edit self, name: Name) -> List<Text> {
-  way = @game.walk(name) else return [story.no_such(name)]
+fn Session.walk(edit self, destination: Destination) -> List<Text> {
+  way = @game.walk(destination) else return [story.no_way(destination)]
   if way.is_empty() { return ["You're there already."] }
-  @with_chart(["You walk {story.keys(way)}."])
+  told = "You walk {story.keys(way)}."
+  if destination is :out { [told] + story.freedom(@game) } else { @with_chart([told]) }
 }
 
 fn Session.undo(edit self) -> List<Text> {

@@ -44,6 +44,15 @@ fn Player.expect_chart(self, reply: [Text]) {
   expect reply[gap + 1..].join("\n") == @tree.picture().join("\n")
 }
 
+fn Player.expect_score(edit self, lines: [Text]) {
+  expect lines.size == 4 and lines[0].starts_with("Pop!")
+  expect lines[1].starts_with("Your way out took {@move_count()} move")
+  expect lines[1].ends_with("none is shorter.") == (@move_count() == @fewest_moves)
+  expect lines[2].starts_with("You met solid wood {@bumps} time")
+  expect lines[2].contains(", and took {@hints} hint")
+  @expect_chart(@say("chart"))
+}
+
 fn Player.play(edit self, moves: [Move]) {
   reply = @say(moves.map(move => "{move}").join(" "))
   for at, move in moves {
@@ -58,13 +67,7 @@ fn Player.play(edit self, moves: [Move]) {
     expect reply[at].contains(", and ") == (feel is :gave)
     if feel is not :gave { break }
     @legs.push(Leg { moves: [move], is_walk: false, began_at })
-    if @tree.is_free() and not was_free {
-      expect reply[at + 2].starts_with("Your way out took {@move_count()} move")
-      expect reply[at + 2].ends_with("none is shorter.") == (@move_count() == @fewest_moves)
-      expect reply[at + 3].starts_with("You met solid wood {@bumps} time")
-      expect reply[at + 3].contains(", and took {@hints} hint")
-      return @expect_chart(@say("chart"))
-    }
+    if @tree.is_free() and not was_free { return @expect_score(reply[at + 1..]) }
   }
 
   @expect_chart(reply)
@@ -102,8 +105,22 @@ fn spelled(moves: [Move]) -> Text {
 
 fn Player.go(edit self, name: Str) {
   reply = @say("go {name}")
-  walked = @tree.best_walk(tree => @places.get(name) == tree.place()) else {
-    expect not @places.has(name) and reply == ["No place is named {name}."]
+  best = @tree.best_walk(tree => match name {
+    "out" => tree.is_free()
+    "untried" => tree.untried_move() is not none
+    else => @places.get(name) == tree.place()
+  })
+
+  walked = best else {
+    expect not @places.has(name)
+    expect reply == [
+      match name {
+        "out" => "The chart shows no way out yet."
+        "untried" => "The chart leaves nothing to try."
+        else => "No place is named {name}."
+      },
+    ]
+
     return
   }
 
@@ -115,7 +132,10 @@ fn Player.go(edit self, name: Str) {
 
   @legs.push(Leg { moves, is_walk: true, began_at: @tree.place() })
   @tree = walked.tree
-  expect reply[..2] == ["You walk {spelled(moves)}.", ""]
+  if name is "out" | "untried" { @hints += 1 }
+  expect reply[0] == "You walk {spelled(moves)}."
+  if name == "out" { return @expect_score(reply[1..]) }
+  expect reply[1] == ""
   @expect_chart(reply)
 }
 
@@ -179,7 +199,7 @@ fn Player.escape(edit self) {
 fn Player.wander(edit self, edit rng: random.Rng, steps: Int) {
   for _ in 0..steps {
     name = ["fork", "a", "forks"][rng.below(3)]
-    match rng.below(51) {
+    match rng.below(54) {
       0 => @restart()
       1..=4 => @undo()
       5..=14 => _ = @follow_hint()
@@ -187,6 +207,8 @@ fn Player.wander(edit self, edit rng: random.Rng, steps: Int) {
       19 => @forget(name)
       20..=24 => @go(name)
       25 => @list_places()
+      26..=27 => @go("untried")
+      28 => @go("out")
       else => @play(List.filled_by(rng.between(1, 3), _ => Move.all[rng.below(4)]))
     }
   }
@@ -195,7 +217,7 @@ fn Player.wander(edit self, edit rng: random.Rng, steps: Int) {
 fn expect_to_match_the_model(given: Puzzle, edit rng: random.Rng) {
   var player = Player(given)
   for _ in 0..2 {
-    player.wander(edit rng, 75)
+    player.wander(edit rng, 81)
     player.escape()
   }
 }
@@ -214,4 +236,17 @@ test "so are they in an oak of random notches and loose layers" (seed: u32) {
     given = Puzzle.verified(random_oak(edit rng), random_start) else continue
     return expect_to_match_the_model(given, edit rng)
   }
+}
+
+test "go untried leads a player over all that can be charted, and then go out is a shortest way" {
+  set_time_limit(120s)
+  var player = Player(puzzle.grow(:young, each(1..=5)))
+  loop {
+    player.go("untried")
+    player.play([player.tree.untried_move() else break])
+  }
+
+  player.restart()
+  player.go("out")
+  expect player.move_count() == player.fewest_moves
 }

@@ -2,7 +2,7 @@
 import ./game { Game }
 import ./horn { Move }
 import ./oak { Feel }
-import ./place { Name }
+import ./place { Destination, Name }
 import ./screen { depth_name }
 
 pub const opening = """
@@ -25,6 +25,8 @@ pub const help = """
     forget NAME           drop a name
     places                list the names, and how far away each place is
     go NAME               walk to a named place
+    go untried            walk to the nearest place that has an untried move
+    go out                walk to freedom, if the chart shows a way
     hint          (h)     ask how a shortest way out begins
     undo          (u)     reverse your last move, or your whole last walk
     restart               go back to the start, and keep the chart
@@ -37,7 +39,8 @@ pub const help = """
 
   A place is the horn's depth and twist, and how every loose layer is turned.
   A walk makes only moves that the chart calls open, and as few as it can.
-  Its moves count as typed ones do.
+  Its moves count as typed ones do. "go untried" and "go out" each count as
+  one hint if they make a move.
   """
 
 table action(move: Move) -> Str {
@@ -106,6 +109,14 @@ pub fn places(distances: [(Name, Int)]) -> List<Text> {
 }
 
 pub fn no_such(name: Name) -> Text { "No place is named {name}." }
+
+pub fn no_way(destination: Destination) -> Text {
+  match destination {
+    :named(name) => no_such(name)
+    :untried => "The chart leaves nothing to try."
+    :out => "The chart shows no way out yet."
+  }
+}
 
 pub fn freedom(game: Game) -> List<Text> {
   moves = game.trail.size
