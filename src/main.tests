@@ -168,3 +168,18 @@ test "help explains the commands about places, and says which count as hints" wi
     expect told.contains(`"go untried" and "go out" each count as` + "\none hint")
   })
 }
+
+// Each is a whole game. Its first line has the options, and a line that begins with > is typed.
+const transcripts = embed "transcripts/"
+
+test "games with names and walks go as their transcripts say" with scenarios {
+  set_time_limit(120s)
+  with_game(() => {
+    (_, bytes) = transcripts[each(0..transcripts.size)]
+    lines = bytes.utf8_lossy().lines().map(line => "{line}\n")
+    typed = lines[1..].filter_map(line => line.strip_prefix("> ")).join("")
+    printed = lines[1..].filter(line => not line.starts_with("> ")).join("")
+    played = run_command(lines[0].trim_prefix("$ ").trim(), input: typed)
+    expect played.exit_code == 0 and played.stderr == "" and played.stdout == printed
+  })
+}
