@@ -88,6 +88,13 @@ spec fn Chart.mark_under(self, shape: Shape, pose: Pose, layer: Layer) -> Mark? 
 // Returns the oak that's solid wherever the chart doesn't show a notch. The moves that it allows
 // are the ones that the chart calls open.
 pub fn Chart.known_oak(self, shape: Shape) -> Oak {
+  claim result.shape == shape
+  claim every layer in 0..max_layers {
+    every slot in 0..slot_count {
+      result.notches[layer][slot] == (@marks[layer][slot] == :notch)
+    }
+  }
+
   Oak { shape, notches: arrays.map(@marks, ring => arrays.map(ring, mark => mark == :notch)) }
 }
 
@@ -101,6 +108,11 @@ pub fn Chart.forecast(self, shape: Shape, pose: Pose, move: Move) -> Forecast {
         :untried => true
       }
     }
+  }
+
+  // So a way through the known oak is just a series of moves that the chart calls open.
+  claim if pose.reach <= shape.layer_count {
+    (result is :open) == (shape.moved(pose, move) is some(next) and @known_oak(shape).fits(next))
   }
 
   // A move is only called untried if the chart really can't tell.

@@ -57,6 +57,34 @@ pub spec fn is_shortest_way(oak: Oak, start: Pose, route: [Move], goal: Goal) ->
   leads_to(oak, start, route, goal) and takes_at_least(oak, start, Move.all, goal, route.size)
 }
 
+pub spec fn can_reach(oak: Oak, start: Pose, place: Pose) -> Bool {
+  any plan: Plan { leads_to(oak, start, plan.moves, :place(place)) }
+}
+
+// Some way to the place takes this many moves, and none takes fewer.
+pub spec fn is_distance(oak: Oak, start: Pose, place: Pose, count: Int) -> Bool {
+  takes_at_least(oak, start, Move.all, :place(place), count) and any plan: Plan {
+    leads_to(oak, start, plan.moves, :place(place)) and plan.moves.size == count
+  }
+}
+
+pub proof fn ways_join(
+  oak: Oak,
+  start: Pose,
+  first: [Move],
+  middle: Pose,
+  second: [Move],
+  goal: Goal,
+) {
+  require leads_to(oak, start, first, :place(middle)), leads_to(oak, middle, second, goal)
+
+  claim leads_to(oak, start, first + second, goal)
+
+  if first.first() is some(move) and oak.shape.moved(start, move) is some(next) {
+    ways_join(oak, next, first[1..], middle, second, goal)
+  }
+}
+
 // So someone who follows any part of a hint, and then asks again, still gets out by a shortest way.
 pub proof fn rest_is_shortest(oak: Oak, pose: Pose, route: [Move]) {
   require is_shortest_way(oak, pose, route, :freedom), route.size > 0
@@ -111,7 +139,9 @@ pub fn shortest(
   }
 
   seen = search(oak, start, allowed, goal)
-  route = route_to(oak, try seen.found, seen.arrived_by, proof_only(start), seen.distances)
+  end = try seen.found
+  route = route_to(oak, end, seen.arrived_by, proof_only(start), seen.distances)
+  proof ways_join(oak, start, route, end, [], goal)
   if not is_way_to(oak, start, route, goal) { panic("the search's route doesn't lead to its goal") }
   route
 }
@@ -121,17 +151,34 @@ pub fn shortest(
 pub fn distances_to(oak: Oak, start: Pose, places: [Pose]) -> List<Int?> {
   proved require oak.fits(start)
 
+  claim result.size == places.size
+  claim every i in 0..places.size { is_answer(oak, start, places[i], result[i]) }
+
   seen = search(oak, start, Move.all, :nowhere)
   var lengths = List<Int?>()
-  for place in places {
+  for done, place in places {
+    invariant lengths.size == done
+    invariant every i in 0..done { is_answer(oak, start, places[i], lengths[i]) }
+
+    proof no_way_beats_the_search(oak, start, seen.distances, place)
     if seen.arrived_by.has(place) {
-      lengths.push(route_to(oak, place, seen.arrived_by, proof_only(start), seen.distances).size)
+      route = route_to(oak, place, seen.arrived_by, proof_only(start), seen.distances)
+      proof shortest_gives_distance(oak, start, place, route)
+      lengths.push(route.size)
     } else {
       lengths.push(none)
     }
   }
 
   lengths
+}
+
+pub spec fn is_answer(oak: Oak, start: Pose, place: Pose, length: Int?) -> Bool {
+  if length is some(count) {
+    is_distance(oak, start, place, count)
+  } else {
+    not can_reach(oak, start, place)
+  }
 }
 
 // The poses that a search has seen, and the one that met its goal.
@@ -147,6 +194,8 @@ fn search(oak: Oak, start: Pose, allowed: [Move], goal: Goal) -> Search {
       and result.distances.has(end)
       and takes_at_least(oak, start, allowed, goal, distance(result.distances, end))
     none => is_trapped(oak, start, allowed, goal)
+      and is_explored(oak, allowed, goal, result.distances, [], none)
+      and result.distances.get(start) == 0
   }
 
   var arrived_by = Map<Pose, Move?>(), waiting = Deque<Pose>()

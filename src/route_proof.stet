@@ -134,3 +134,48 @@ proof fn there_is_no_way(oak: Oak, start: Pose, allowed: [Move], goal: Goal, dis
     way_reaches_level(oak, start, allowed, goal, distances, plan.moves.size + 1, plan.moves)
   }
 }
+
+// Once the search has seen all that it can, a way never leaves what it saw, or gets there sooner.
+proof fn way_stays_in_sight(
+  oak: Oak,
+  pose: Pose,
+  distances: Distances,
+  route: [Move],
+  place: Pose,
+) {
+  require is_explored(oak, Move.all, :nowhere, distances, [], none), distances.has(pose)
+  require leads_to(oak, pose, route, :place(place))
+
+  claim distances.has(place)
+    and distance(distances, place) <= distance(distances, pose) + route.size
+
+  if route.first() is some(move) and oak.shape.moved(pose, move) is some(next) {
+    prove is_expanded(oak, Move.all, :nowhere, distances, pose)
+    prove Move.all.has(move)
+    way_stays_in_sight(oak, next, distances, route[1..], place)
+  }
+}
+
+proof fn no_way_beats_the_search(oak: Oak, start: Pose, distances: Distances, place: Pose) {
+  require is_explored(oak, Move.all, :nowhere, distances, [], none), distances.get(start) == 0
+
+  claim if can_reach(oak, start, place) { distances.has(place) }
+  claim takes_at_least(oak, start, Move.all, :place(place), distance(distances, place))
+
+  prove every plan: Plan {
+    if leads_to(oak, start, plan.moves, :place(place)) {
+      distances.has(place) and plan.moves.size >= distance(distances, place)
+    }
+  } by {
+    way_stays_in_sight(oak, start, distances, plan.moves, place)
+  }
+}
+
+proof fn shortest_gives_distance(oak: Oak, start: Pose, place: Pose, route: [Move]) {
+  require is_shortest_way(oak, start, route, :place(place))
+
+  claim is_distance(oak, start, place, route.size)
+
+  plan = Plan { moves: route }
+  prove leads_to(oak, start, plan.moves, :place(place))
+}
