@@ -1,4 +1,6 @@
 // One attempt to free the unicorn: the oak, where the horn is, and what the player has learned.
+part game_proof
+
 import ./chart { Chart }
 import ./horn { Move, Pose, Shape, opposite }
 import ./oak { Feel, Oak }
@@ -25,6 +27,8 @@ pub type Game {
   claim @puzzle.oak.fits(@pose)
   claim @chart.is_true_of(@puzzle.oak)
   claim retraces(@puzzle.oak, @pose, @trail, @puzzle.start)
+  claim is_charted(@chart.known_oak(@puzzle.oak.shape), @puzzle.start, @pose, @trail, @places)
+  claim are_in_order(@walks, @trail.size)
 
   // Nothing that the player does changes the oak, rubs out a mark or lowers a count.
   claim every method {
@@ -40,6 +44,9 @@ pub type Game {
   // Only `hint` and `walk` charge for a hint, and they do so only if they give the player a move.
   claim every method except [hint, walk] { @hints == old @hints }
 
+  // Typed moves never join a walk, or make one.
+  claim every method except [walk, undo, restart] { @walks == old @walks }
+
   // So names outlast undo and restart.
   claim every method except [name_place, forget] { identical(@places, old @places) }
 
@@ -51,13 +58,19 @@ spec fn retraces(oak: Oak, pose: Pose, trail: [Move], start: Pose) -> Bool {
     and retraces(oak, before, trail[..trail.size - 1], start)
 }
 
-proof fn trail_grows(puzzle: Puzzle, pose: Pose, trail: [Move], move: Move, next: Pose) {
-  require puzzle.oak.fits(pose), puzzle.oak.shape.moved(pose, move) == next
-  require retraces(puzzle.oak, pose, trail, puzzle.start)
+proof fn trail_grows(oak: Oak, start: Pose, pose: Pose, trail: [Move], move: Move, next: Pose) {
+  require oak.fits(pose), oak.shape.moved(pose, move) == next, retraces(oak, pose, trail, start)
 
-  claim retraces(puzzle.oak, next, trail + [move], puzzle.start)
+  claim retraces(oak, next, trail + [move], start)
 
-  horn.opposite_returns(puzzle.oak.shape, pose, move)
+  horn.opposite_returns(oak.shape, pose, move)
+}
+
+spec fn are_in_order(walks: [Walk], trail_size: Int) -> Bool {
+  every j in 0..walks.size {
+    walks[j].began < walks[j].ended <= trail_size
+      and every i in 0..j { walks[i].ended <= walks[j].began }
+  }
 }
 
 pub fn Game.new(take puzzle: Puzzle) -> Game {
@@ -74,6 +87,8 @@ pub fn Game.new(take puzzle: Puzzle) -> Game {
 }
 
 pub fn Game.shape(self) -> read Shape { @puzzle.oak.shape }
+
+fn Game.known_oak(self) -> Oak { @chart.known_oak(@shape()) }
 
 pub spec fn Game.fits(self, pose: Pose) -> Bool { @puzzle.oak.fits(pose) }
 
@@ -97,22 +112,36 @@ pub fn Game.attempt(edit self, move: Move) -> Feel {
 
   shape = @puzzle.oak.shape
   tried = shape.moved(@pose, move) else return :end_of_travel
+  spec known_before = @known_oak()
   feel = @puzzle.oak.attempt(edit @pose, move)
   if feel is :resisted(layer) {
     @chart.record(shape, tried, layer)
+    proof stays_charted(
+      known_before,
+      @chart.known_oak(shape),
+      @puzzle.start,
+      old @pose,
+      @trail,
+      @places,
+    )
     @bumps += 1
   } else {
     @chart.record(shape, tried, none)
-    proof trail_grows(@puzzle, old @pose, @trail, move, @pose)
+    spec known = @chart.known_oak(shape)
+    proof stays_charted(known_before, known, @puzzle.start, old @pose, @trail, @places)
+    proof trail_grows(known, @puzzle.start, old @pose, @trail, move, @pose)
+    proof trail_grows(@puzzle.oak, @puzzle.start, old @pose, @trail, move, @pose)
+    prove known.fits(@pose)
     @trail.push(move)
   }
 
   feel
 }
 
+spec fn Game.has_just_walked(self) -> Bool { @walks.last()?.ended == @trail.size }
+
 pub spec fn Game.size_after_undo(self) -> Int {
-  if @walks.last() is some(walk) and walk.ended == @trail.size { return walk.began }
-  max(@trail.size - 1, 0)
+  if @has_just_walked() { @walks[@walks.size - 1].began } else { max(@trail.size - 1, 0) }
 }
 
 // Reverses the last move of the trail, or the whole walk if that move ended one.
@@ -120,33 +149,63 @@ pub fn Game.undo(edit self) -> Undone? {
   claim never panics
   claim identical(self, Game { ..old self, pose: @pose, trail: @trail, walks: @walks })
   claim @trail == (old @trail)[..(old self).size_after_undo()]
+  claim @walks == (old @walks)[..(old @walks).size - if result is some(:walk(_)) { 1 } else { 0 }]
+  claim (result is some(:walk(_))) == (old self).has_just_walked()
+  claim match result {
+    some(:move(back)) =>
+      is_reversal([back], old @trail, @trail.size) and @shape().moved(old @pose, back) == @pose
+    some(:walk(way_back)) => is_reversal(way_back, old @trail, @trail.size)
+    none => (old @trail).is_empty() and @pose == old @pose
+  }
 
   if @trail.is_empty() { return none }
   if @walks.last() is some(walk) and walk.ended == @trail.size {
+    spec known = @known_oak()
     var way_back = List<Move>()
     while @trail.size > walk.began {
-      way_back.push(step_back(@puzzle.oak, edit @pose, edit @trail))
+      invariant walk.began <= @trail.size <= (old @trail).size
+        and @trail == (old @trail)[..@trail.size]
+      invariant is_reversal(way_back, old @trail, @trail.size)
+      invariant @puzzle.oak.fits(@pose) and retraces(@puzzle.oak, @pose, @trail, @puzzle.start)
+      invariant known.fits(@pose) and retraces(known, @pose, @trail, @puzzle.start)
+
+      way_back.push(step_back(@puzzle, edit @pose, edit @trail))
     }
 
     _ = @walks.pop()
     return :walk(way_back)
   }
 
-  :move(step_back(@puzzle.oak, edit @pose, edit @trail))
+  :move(step_back(@puzzle, edit @pose, edit @trail))
+}
+
+// These are the opposites of the trail's moves, from its last back to the `kept` that stay.
+spec fn is_reversal(way_back: [Move], trail: [Move], kept: Size) -> Bool {
+  way_back.size == trail.size - kept
+    and every i in 0..way_back.size { way_back[i] == opposite(trail[trail.size - 1 - i]) }
 }
 
 // Reverses the last move of the trail, and returns the move that did so.
-fn step_back(oak: Oak, edit pose: Pose, edit trail: List<Move>) -> Move {
+fn step_back(puzzle: Puzzle, edit pose: Pose, edit trail: List<Move>) -> Move {
+  proved require trail.size > 0,
+    puzzle.oak.fits(pose),
+    retraces(puzzle.oak, pose, trail, puzzle.start)
+
+  claim never panics
+  claim trail == (old trail)[..(old trail).size - 1] and result == opposite((old trail)[trail.size])
+  claim puzzle.oak.shape.moved(old pose, result) == pose
+
   back = opposite(trail.remove(trail.size - 1))
-  if oak.attempt(edit pose, back) is not :gave { panic("every move can be reversed") }
+  if puzzle.oak.attempt(edit pose, back) is not :gave { panic("every move can be reversed") }
   back
 }
 
 // Puts the horn and the loose layers back as they began, and keeps the chart and the counts.
 pub fn Game.restart(edit self) {
   claim identical(self, Game { ..old self, pose: @pose, trail: @trail, walks: @walks })
-  claim @pose == @puzzle.start and @trail.is_empty()
+  claim @pose == @puzzle.start and @trail.is_empty() and @walks.is_empty()
 
+  proof trail_leads_here(@known_oak(), @pose, @trail, @puzzle.start)
   @pose = @puzzle.start
   @trail.clear()
   @walks.clear()
@@ -159,6 +218,8 @@ pub fn Game.name_place(edit self, name: Name) {
     other == name or @places.get(other) == (old @places).get(other)
   }
 
+  proof trail_leads_here(@known_oak(), @pose, @trail, @puzzle.start)
+  proof way_shows_reach(@known_oak(), @puzzle.start, @trail, @pose)
   @places[name] = @pose
 }
 
@@ -175,36 +236,92 @@ pub fn Game.forget(edit self, name: Name) -> Bool {
 
 // Returns the names in alphabetical order, each with the length of the walk there.
 pub fn Game.distances(self) -> List<(Name, Int)> {
+  claim never panics
+  claim result.map(entry => entry.0) == @places.keys().sorted()
+  claim every (name, count) in result {
+    @places.get(name) is some(place) and route.is_distance(@known_oak(), @pose, place, count)
+  }
+
   names = @places.keys().sorted()
-  found = route.distances_to(@chart.known_oak(@shape()), @pose, names.map(name => @places[name]))
+  found = route.distances_to(@known_oak(), @pose, names.map(name => @places[name]))
+  proof places_stay_in_reach(self)
+  prove every i in 0..names.size { found[i] is not none }
   List.filled_by(names.size, i => (names[i], found[i] else panic("every place can be reached")))
 }
 
 // Takes the shortest way that the chart shows, and returns its moves. Returns none if it shows no
 // way there, or if no place has that name.
 pub fn Game.walk(edit self, destination: Destination) -> List<Move>? {
-  claim @hints
-    == old @hints
-      + if destination is :untried | :out and result is some(way) and way.size > 0 { 1 } else { 0 }
+  spec before = old self
+  claim result == before.way_to(destination)
+  claim if result is not none { before.is_at(destination, @pose) }
+  claim @bumps == before.bumps
+  claim if result is some(way) and way.size > 0 {
+    @trail == before.trail + way
+      and @walks.size == before.walks.size + 1
+      and @walks[..before.walks.size] == before.walks
+      and @walks[before.walks.size].began == before.trail.size
+      and @has_just_walked()
+      and @hints == before.hints + if destination is :named(_) { 0 } else { 1 }
+  } else {
+    identical(self, before)
+  }
 
   way = try @way_to(destination)
   if way.is_empty() { return way }
 
+  spec known = @known_oak()
+  spec goal = @goal_for(destination) else Goal.nowhere
   if destination is :untried | :out { @hints += 1 }
   @walks.push(Walk { began: @trail.size, ended: @trail.size + way.size })
-  for move in way {
-    if @puzzle.oak.attempt(edit @pose, move) is not :gave { panic("a walk is never blocked") }
+  for done, move in way {
+    invariant @trail == before.trail + way[..done]
+    invariant known.fits(@pose) and retraces(known, @pose, @trail, @puzzle.start)
+    invariant route.leads_to(known, @pose, way[done..], goal)
+
+    spec from = @pose
+    proof step_is_sure(known, @puzzle.oak, @pose, way[done..], goal)
+    feel = @puzzle.oak.attempt(edit @pose, move)
+    prove feel is :gave
+    if feel is not :gave { panic("a walk is never blocked") }
+    proof trail_grows(known, @puzzle.start, from, @trail, move, @pose)
     @trail.push(move)
   }
 
+  proof pose_fits_wider(known, @puzzle.oak, @pose)
+  proof trail_suits_wider(known, @puzzle.oak, @pose, @trail, @puzzle.start)
   way
 }
 
 fn Game.way_to(self, destination: Destination) -> List<Move>? {
-  route.shortest(@chart.known_oak(@shape()), @pose, goal: try @goal_for(destination))
+  claim never panics
+  claim match @goal_for(destination) {
+    some(goal) => match result {
+      some(way) => route.is_shortest_way(@known_oak(), @pose, way, goal)
+      none => route.is_trapped(@known_oak(), @pose, Move.all, goal)
+    }
+    none => result is none
+  }
+
+  claim if destination is :named(name) { (result is not none) == @places.has(name) }
+
+  proof places_stay_in_reach(self)
+  route.shortest(@known_oak(), @pose, goal: try @goal_for(destination))
+}
+
+pub spec fn Game.is_at(self, destination: Destination, pose: Pose) -> Bool {
+  match destination {
+    :named(name) => @places.get(name) == pose
+    :untried => any move in Move.all { @chart.forecast(@shape(), pose, move) is :untried }
+    :out => pose.is_free()
+  }
 }
 
 fn Game.goal_for(self, destination: Destination) -> Goal? {
+  claim every pose: Pose {
+    (result is some(goal) and goal.is_met(@shape(), pose)) == @is_at(destination, pose)
+  }
+
   match destination {
     :named(name) => :place(try @places.get(name))
     :untried => :untried_on(@chart)
@@ -229,27 +346,4 @@ fn Game.way_out(self) -> List<Move> {
 
   proof is_never_trapped(self)
   route.shortest(@puzzle.oak, @pose) else panic("the search missed a way out")
-}
-
-// Goes back along the trail, and then takes the way out from the start.
-spec fn escape(trail: [Move], way_out: [Move]) -> [Move] {
-  last = trail.last() else return way_out
-  [opposite(last)] + escape(trail[..trail.size - 1], way_out)
-}
-
-proof fn escape_leads_out(puzzle: Puzzle, pose: Pose, trail: [Move]) {
-  require retraces(puzzle.oak, pose, trail, puzzle.start)
-
-  claim route.leads_out(puzzle.oak, pose, escape(trail, puzzle.way_out))
-
-  if trail.last() is some(last) and puzzle.oak.shape.moved(pose, opposite(last)) is some(before) {
-    escape_leads_out(puzzle, before, trail[..trail.size - 1])
-  }
-}
-
-// Whatever the player has done, there's still a way out.
-pub proof fn is_never_trapped(game: Game) {
-  claim route.leads_out(game.puzzle.oak, game.pose, escape(game.trail, game.puzzle.way_out))
-
-  escape_leads_out(game.puzzle, game.pose, game.trail)
 }

@@ -1,0 +1,182 @@
+// Why a walk is never blocked, and why the chart always shows a way back to a named place.
+part of game
+
+// Whatever has room in the narrow oak has room in the wide one.
+spec fn is_within(narrow: Oak, wide: Oak) -> Bool {
+  narrow.shape == wide.shape and every layer in 0..horn.max_layers {
+    every slot in 0..horn.slot_count {
+      if narrow.notches[layer][slot] { wide.notches[layer][slot] }
+    }
+  }
+}
+
+// The known oak has room for the horn, for its whole trail, and for a way to each named place.
+spec fn is_charted(
+  known: Oak,
+  start: Pose,
+  pose: Pose,
+  trail: [Move],
+  places: Map<Name, Pose>,
+) -> Bool {
+  known.fits(pose)
+    and retraces(known, pose, trail, start)
+    and every _, place in places { route.can_reach(known, start, place) }
+}
+
+proof fn pose_fits_wider(narrow: Oak, wide: Oak, pose: Pose) {
+  require is_within(narrow, wide), narrow.fits(pose)
+
+  claim wide.fits(pose)
+}
+
+proof fn way_suits_wider(narrow: Oak, wide: Oak, pose: Pose, way: [Move], goal: Goal) {
+  require is_within(narrow, wide), route.leads_to(narrow, pose, way, goal)
+
+  claim route.leads_to(wide, pose, way, goal)
+
+  if way.first() is some(move) and narrow.shape.moved(pose, move) is some(next) {
+    pose_fits_wider(narrow, wide, next)
+    way_suits_wider(narrow, wide, next, way[1..], goal)
+  }
+}
+
+proof fn trail_suits_wider(narrow: Oak, wide: Oak, pose: Pose, trail: [Move], start: Pose) {
+  require is_within(narrow, wide), retraces(narrow, pose, trail, start)
+
+  claim retraces(wide, pose, trail, start)
+
+  if trail.last() is some(last) and narrow.shape.moved(pose, opposite(last)) is some(before) {
+    pose_fits_wider(narrow, wide, before)
+    trail_suits_wider(narrow, wide, before, trail[..trail.size - 1], start)
+  }
+}
+
+proof fn step_is_sure(narrow: Oak, wide: Oak, pose: Pose, way: [Move], goal: Goal) {
+  require is_within(narrow, wide), narrow.fits(pose), way.size > 0
+  require route.leads_to(narrow, pose, way, goal)
+
+  claim wide.fits(pose) and wide.shape.moved(pose, way[0]) is some(next) and wide.fits(next)
+
+  pose_fits_wider(narrow, wide, pose)
+  way_suits_wider(narrow, wide, pose, way, goal)
+}
+
+proof fn way_shows_reach(oak: Oak, start: Pose, way: [Move], place: Pose) {
+  require route.leads_to(oak, start, way, :place(place))
+
+  claim route.can_reach(oak, start, place)
+
+  plan = route.Plan { moves: way }
+  prove route.leads_to(oak, start, plan.moves, :place(place))
+}
+
+proof fn stays_charted(
+  narrow: Oak,
+  wide: Oak,
+  start: Pose,
+  pose: Pose,
+  trail: [Move],
+  places: Map<Name, Pose>,
+) {
+  require is_within(narrow, wide), is_charted(narrow, start, pose, trail, places)
+
+  claim is_charted(wide, start, pose, trail, places)
+
+  pose_fits_wider(narrow, wide, pose)
+  trail_suits_wider(narrow, wide, pose, trail, start)
+  prove every _, place in places { route.can_reach(wide, start, place) } by {
+    prove every plan: route.Plan {
+      if route.leads_to(narrow, start, plan.moves, :place(place)) {
+        route.can_reach(wide, start, place)
+      }
+    } by {
+      way_suits_wider(narrow, wide, start, plan.moves, :place(place))
+      way_shows_reach(wide, start, plan.moves, place)
+    }
+  }
+}
+
+proof fn trail_leads_here(oak: Oak, pose: Pose, trail: [Move], start: Pose) {
+  require oak.fits(pose), retraces(oak, pose, trail, start)
+
+  claim oak.fits(start) and route.leads_to(oak, start, trail, :place(pose))
+
+  if trail.last() is some(last) and oak.shape.moved(pose, opposite(last)) is some(before) {
+    trail_leads_here(oak, before, trail[..trail.size - 1], start)
+    horn.opposite_returns(oak.shape, pose, opposite(last))
+    prove route.leads_to(oak, before, [last], :place(pose))
+    route.ways_join(oak, start, trail[..trail.size - 1], before, [last], :place(pose))
+    prove trail[..trail.size - 1] + [last] == trail
+  }
+}
+
+// Goes back along the trail, and then takes a way from the start.
+spec fn by_the_start(trail: [Move], way: [Move]) -> [Move] {
+  last = trail.last() else return way
+  [opposite(last)] + by_the_start(trail[..trail.size - 1], way)
+}
+
+proof fn way_by_the_start(
+  oak: Oak,
+  start: Pose,
+  pose: Pose,
+  trail: [Move],
+  way: [Move],
+  goal: Goal,
+) {
+  require retraces(oak, pose, trail, start), route.leads_to(oak, start, way, goal)
+
+  claim route.leads_to(oak, pose, by_the_start(trail, way), goal)
+
+  if trail.last() is some(last) and oak.shape.moved(pose, opposite(last)) is some(before) {
+    way_by_the_start(oak, start, before, trail[..trail.size - 1], way, goal)
+  }
+}
+
+// Whatever the player has done, there's still a way out.
+pub proof fn is_never_trapped(game: Game) {
+  claim route.leads_out(game.puzzle.oak, game.pose, by_the_start(game.trail, game.puzzle.way_out))
+
+  puzzle = game.puzzle
+  way_by_the_start(puzzle.oak, puzzle.start, game.pose, game.trail, puzzle.way_out, :freedom)
+}
+
+// Whatever the player has done, the chart shows a way to each named place.
+pub proof fn places_stay_in_reach(game: Game) {
+  claim every _, place in game.places { route.can_reach(game.known_oak(), game.pose, place) }
+
+  known = game.known_oak()
+  start = game.puzzle.start
+  prove every _, place in game.places { route.can_reach(known, game.pose, place) } by {
+    prove every plan: route.Plan {
+      if route.leads_to(known, start, plan.moves, :place(place)) {
+        route.can_reach(known, game.pose, place)
+      }
+    } by {
+      way_by_the_start(known, start, game.pose, game.trail, plan.moves, :place(place))
+      way_shows_reach(known, game.pose, by_the_start(game.trail, plan.moves), place)
+    }
+  }
+}
+
+// A walk gives nothing away: it's the same whatever notches the oak really has.
+pub proof fn walk_ignores_hidden_wood(one: Game, other: Game, destination: Destination) {
+  require one.shape() == other.shape(), one.chart == other.chart, one.pose == other.pose
+  require identical(one.places, other.places)
+
+  claim one.way_to(destination) == other.way_to(destination)
+  claim one.distances() == other.distances()
+}
+
+// Each move of a walk succeeds in the real oak, and in any other that the chart is true of.
+pub proof fn walk_is_never_blocked(game: Game, destination: Destination, oak: Oak) {
+  require oak.shape == game.shape(), game.chart.is_true_of(oak)
+
+  claim if game.way_to(destination) is some(way) {
+    game.goal_for(destination) is some(goal) and route.leads_to(oak, game.pose, way, goal)
+  }
+
+  if game.way_to(destination) is some(way) and game.goal_for(destination) is some(goal) {
+    way_suits_wider(game.known_oak(), oak, game.pose, way, goal)
+  }
+}
