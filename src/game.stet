@@ -293,7 +293,7 @@ pub fn Game.walk(edit self, destination: Destination) -> List<Move>? {
   way
 }
 
-fn Game.way_to(self, destination: Destination) -> List<Move>? {
+pub fn Game.way_to(self, destination: Destination) -> List<Move>? {
   claim never panics
   claim match @goal_for(destination) {
     some(goal) => match result {

@@ -180,3 +180,41 @@ pub proof fn walk_is_never_blocked(game: Game, destination: Destination, oak: Oa
     way_suits_wider(game.known_oak(), oak, game.pose, way, goal)
   }
 }
+
+proof fn trail_has_one_end(oak: Oak, start: Pose, trail: [Move], one: Pose, other: Pose) {
+  require oak.fits(one), retraces(oak, one, trail, start)
+  require oak.fits(other), retraces(oak, other, trail, start)
+
+  claim one == other
+
+  if trail.last() is some(last)
+      and oak.shape.moved(one, opposite(last)) is some(before_one)
+      and oak.shape.moved(other, opposite(last)) is some(before_other) {
+    trail_has_one_end(oak, start, trail[..trail.size - 1], before_one, before_other)
+    horn.opposite_returns(oak.shape, one, opposite(last))
+    horn.opposite_returns(oak.shape, other, opposite(last))
+  }
+}
+
+// So when undo cuts the trail back to what it was before a walk, the horn and every loose layer are
+// as they were then, whatever was done and undone in between.
+pub proof fn trail_decides_the_place(earlier: Game, later: Game) {
+  require earlier.puzzle == later.puzzle, earlier.trail == later.trail
+
+  claim earlier.pose == later.pose
+
+  trail_has_one_end(
+    earlier.puzzle.oak, earlier.puzzle.start, earlier.trail, earlier.pose, later.pose,
+  )
+}
+
+// After any walk that makes a move, one undo puts the horn and every loose layer back.
+pub fn walks_are_reversible(start: Game, destination: Destination) -> Bool {
+  claim result
+
+  var game = copy start
+  if game.walk(destination) is not some([_, ..]) { return true }
+  _ = game.undo()
+  proof trail_decides_the_place(start, game)
+  game.pose == start.pose and game.trail == start.trail
+}

@@ -2,7 +2,7 @@
 import ./command { Command }
 import ./game { Game }
 import ./horn { Move }
-import ./place { Destination }
+import ./place { Destination, Name }
 import ./puzzle { Age }
 import ./screen
 import ./story
@@ -55,10 +55,16 @@ pub fn Session.respond(edit self, command: Command) -> List<Text>? {
       and @game.hints == before.hints + if before.pose.is_free() { 0 } else { 1 }
     :new(_, _) => @game.trail.is_empty() and @game.bumps == 0 and @game.hints == 0
     :name(_) | :forget(_) => has_same_score(before, @game)
-    :go(:named(_)) => @game.bumps == before.bumps and @game.hints == before.hints
-    :go(:untried | :out) => @game.bumps == before.bumps
-      and @game.hints == before.hints + if @game.trail == before.trail { 0 } else { 1 }
+    :go(destination) => has_walked(before, destination, @game)
     :places | :chart | :help | :quit => identical(@game, before)
+  }
+
+  // What each command does to the names.
+  claim match command {
+    :name(name) => @game.places.get(name) == before.pose and keeps_other_names(before, name, @game)
+    :forget(name) => not @game.places.has(name) and keeps_other_names(before, name, @game)
+    :new(_, _) => @game.places.is_empty()
+    else => identical(@game.places, before.places)
   }
 
   match command {
@@ -95,6 +101,24 @@ spec fn has_same_score(before: Game, after: Game) -> Bool {
   after.trail == before.trail and after.bumps == before.bumps and after.hints == before.hints
 }
 
+spec fn keeps_other_names(before: Game, name: Name, after: Game) -> Bool {
+  every other: Name {
+    other == name or after.places.get(other) == before.places.get(other)
+  }
+}
+
+// A walk's moves count as typed ones do. One that the game thought out costs a hint too.
+spec fn has_walked(before: Game, destination: Destination, after: Game) -> Bool {
+  if before.way_to(destination) is some(way) and way.size > 0 {
+    before.is_at(destination, after.pose)
+      and after.trail == before.trail + way
+      and after.bumps == before.bumps
+      and after.hints == before.hints + if destination is :untried | :out { 1 } else { 0 }
+  } else {
+    identical(after, before)
+  }
+}
+
 // The trail gains the first moves of the line, and stops short only if the horn was just freed or
 // the next move fails. That move is counted if wood resisted it.
 spec fn has_played(before: Game, moves: [Move], after: Game) -> Bool {
@@ -117,6 +141,7 @@ spec fn has_played(before: Game, moves: [Move], after: Game) -> Bool {
 fn Session.play(edit self, moves: [Move]) -> List<Text> {
   claim screen.ends_with_chart(result, @game) or ends_with_score(result, @game)
   claim has_played(old @game, moves, @game)
+  claim identical(@game.places, (old @game).places)
 
   var lines = List<Text>()
   for at, move in moves {
@@ -141,6 +166,8 @@ fn Session.play(edit self, moves: [Move]) -> List<Text> {
 }
 
 fn Session.walk(edit self, destination: Destination) -> List<Text> {
+  claim has_walked(old @game, destination, @game)
+
   way = @game.walk(destination) else return [story.no_way(destination)]
   if way.is_empty() { return ["You're there already."] }
   told = "You walk {story.keys(way)}."
