@@ -219,7 +219,6 @@ pub fn Game.name_place(edit self, name: Name) {
   }
 
   proof trail_leads_here(@known_oak(), @pose, @trail, @puzzle.start)
-  proof way_shows_reach(@known_oak(), @puzzle.start, @trail, @pose)
   @places[name] = @pose
 }
 
@@ -245,7 +244,6 @@ pub fn Game.distances(self) -> List<(Name, Int)> {
   names = @places.keys().sorted()
   found = route.distances_to(@known_oak(), @pose, names.map(name => @places[name]))
   proof places_stay_in_reach(self)
-  prove every i in 0..names.size { found[i] is not none }
   List.filled_by(names.size, i => (names[i], found[i] else panic("every place can be reached")))
 }
 

@@ -35,7 +35,6 @@ proof fn way_suits_wider(narrow: Oak, wide: Oak, pose: Pose, way: [Move], goal: 
   claim route.leads_to(wide, pose, way, goal)
 
   if way.first() is some(move) and narrow.shape.moved(pose, move) is some(next) {
-    pose_fits_wider(narrow, wide, next)
     way_suits_wider(narrow, wide, next, way[1..], goal)
   }
 }
@@ -46,7 +45,6 @@ proof fn trail_suits_wider(narrow: Oak, wide: Oak, pose: Pose, trail: [Move], st
   claim retraces(wide, pose, trail, start)
 
   if trail.last() is some(last) and narrow.shape.moved(pose, opposite(last)) is some(before) {
-    pose_fits_wider(narrow, wide, before)
     trail_suits_wider(narrow, wide, before, trail[..trail.size - 1], start)
   }
 }
@@ -56,18 +54,6 @@ proof fn step_is_sure(narrow: Oak, wide: Oak, pose: Pose, way: [Move], goal: Goa
   require route.leads_to(narrow, pose, way, goal)
 
   claim wide.fits(pose) and wide.shape.moved(pose, way[0]) is some(next) and wide.fits(next)
-
-  pose_fits_wider(narrow, wide, pose)
-  way_suits_wider(narrow, wide, pose, way, goal)
-}
-
-proof fn way_shows_reach(oak: Oak, start: Pose, way: [Move], place: Pose) {
-  require route.leads_to(oak, start, way, :place(place))
-
-  claim route.can_reach(oak, start, place)
-
-  plan = route.Plan { moves: way }
-  prove route.leads_to(oak, start, plan.moves, :place(place))
 }
 
 proof fn stays_charted(
@@ -82,8 +68,6 @@ proof fn stays_charted(
 
   claim is_charted(wide, start, pose, trail, places)
 
-  pose_fits_wider(narrow, wide, pose)
-  trail_suits_wider(narrow, wide, pose, trail, start)
   prove every _, place in places { route.can_reach(wide, start, place) } by {
     prove every plan: route.Plan {
       if route.leads_to(narrow, start, plan.moves, :place(place)) {
@@ -91,7 +75,6 @@ proof fn stays_charted(
       }
     } by {
       way_suits_wider(narrow, wide, start, plan.moves, :place(place))
-      way_shows_reach(wide, start, plan.moves, place)
     }
   }
 }
@@ -103,10 +86,7 @@ proof fn trail_leads_here(oak: Oak, pose: Pose, trail: [Move], start: Pose) {
 
   if trail.last() is some(last) and oak.shape.moved(pose, opposite(last)) is some(before) {
     trail_leads_here(oak, before, trail[..trail.size - 1], start)
-    horn.opposite_returns(oak.shape, pose, opposite(last))
-    prove route.leads_to(oak, before, [last], :place(pose))
     route.ways_join(oak, start, trail[..trail.size - 1], before, [last], :place(pose))
-    prove trail[..trail.size - 1] + [last] == trail
   }
 }
 
@@ -154,7 +134,6 @@ pub proof fn places_stay_in_reach(game: Game) {
       }
     } by {
       way_by_the_start(known, start, game.pose, game.trail, plan.moves, :place(place))
-      way_shows_reach(known, game.pose, by_the_start(game.trail, plan.moves), place)
     }
   }
 }
@@ -191,8 +170,6 @@ proof fn trail_has_one_end(oak: Oak, start: Pose, trail: [Move], one: Pose, othe
       and oak.shape.moved(one, opposite(last)) is some(before_one)
       and oak.shape.moved(other, opposite(last)) is some(before_other) {
     trail_has_one_end(oak, start, trail[..trail.size - 1], before_one, before_other)
-    horn.opposite_returns(oak.shape, one, opposite(last))
-    horn.opposite_returns(oak.shape, other, opposite(last))
   }
 }
 

@@ -163,7 +163,6 @@ pub fn distances_to(oak: Oak, start: Pose, places: [Pose]) -> List<Int?> {
     proof no_way_beats_the_search(oak, start, seen.distances, place)
     if seen.arrived_by.has(place) {
       route = route_to(oak, place, seen.arrived_by, proof_only(start), seen.distances)
-      proof shortest_gives_distance(oak, start, place, route)
       lengths.push(route.size)
     } else {
       lengths.push(none)

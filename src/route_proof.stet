@@ -150,8 +150,6 @@ proof fn way_stays_in_sight(
     and distance(distances, place) <= distance(distances, pose) + route.size
 
   if route.first() is some(move) and oak.shape.moved(pose, move) is some(next) {
-    prove is_expanded(oak, Move.all, :nowhere, distances, pose)
-    prove Move.all.has(move)
     way_stays_in_sight(oak, next, distances, route[1..], place)
   }
 }
@@ -169,13 +167,4 @@ proof fn no_way_beats_the_search(oak: Oak, start: Pose, distances: Distances, pl
   } by {
     way_stays_in_sight(oak, start, distances, plan.moves, place)
   }
-}
-
-proof fn shortest_gives_distance(oak: Oak, start: Pose, place: Pose, route: [Move]) {
-  require is_shortest_way(oak, start, route, :place(place))
-
-  claim is_distance(oak, start, place, route.size)
-
-  plan = Plan { moves: route }
-  prove leads_to(oak, start, plan.moves, :place(place))
 }
