@@ -29,6 +29,21 @@ With `--number 4`, the line `pull left` gives:
 ends join. A row in `( )` is a loose layer, which turns with the horn while a ridge is in it. The
 last line is what the chart says of each move from here.
 
+### Names and walks
+A place is the horn's depth and twist, together with how every loose layer is turned. The game can
+walk you to one, by as few moves as it can of those that the chart calls open. Each of these stands
+alone on its line:
+
+    name fork     name the place where you are, in 1 to 20 letters
+    forget fork   drop the name
+    places        list the names, and how far away each place is
+    go fork       walk there
+    go untried    walk to the nearest place that has an untried move
+    go out        walk to freedom, if the chart shows a way
+
+A walk's moves count as typed ones do, and `undo` takes back the whole walk. `go untried` and `go out`
+each count as one hint if they make a move.
+
 ## How sure it is
 **Proved**
 - A pull or a push moves every ridge by one layer, and a twist moves it by one place. A layer turns
@@ -52,13 +67,22 @@ last line is what the chart says of each move from here.
 - Each move that succeeds, each that a layer resists and each hint that's given is counted once.
   `undo` and `restart` take moves off the count, and keep the chart and the other two counts. `new`
   starts all three again. Printing the counts is only tested.
+- A walk makes only moves that the chart calls open, and ends where you asked. No such way there is
+  shorter, and you stay put only if you're there already or there's no such way.
+- A walk is never blocked, leaves the chart as it was, and is the same in any oak that fits the chart.
+- The chart always shows a way to each place that you've named. `places` has each name once, in
+  order, with the length of a shortest such way. Putting that into words is only tested.
+- Only `name`, `forget` and `new` change the names, and the first two change just the one.
+- A walk's moves are counted, and so is one hint for a `go untried` or a `go out` that makes a move.
+- When the latest move on the count ends a walk, `undo` reverses all of that walk, and keeps its
+  hint. The horn and every loose layer are then as they were before it.
 
 The proofs say nothing of time or memory, or of a search or a growing oak that never comes to an
 end. Those about replies stop at the lines that are handed to `main` to print.
 
 **Checked on every call**
 - Each oak's way out is also played through before you're given that oak, and so is each hint's.
-  That check is proved never to fail.
+  A walk is first played through on what the chart shows. That check is proved never to fail.
 
 **Only tested**
 - That growing an oak and searching it come to an end, and that it has its age's numbers of ridges
@@ -67,5 +91,9 @@ end. Those about replies stop at the lines that are handed to `main` to print.
   Four oaks are compared in full, and 72 by the length of their ways out.
 - The chart's rows for the open air and the heartwood. Whole games at each age compare every chart,
   with its last line, and every score with those of a separate model of the tree.
-- Reading commands, that a line of moves does stop once the horn is free, and the wording of hints
-  and messages.
+- Which of two equally short walks is taken, and the keys that a reply gives for it. That model has
+  its own search, and the same games compare every walk and every list of places with it.
+- That walks and `places` are fast. A script has 1,000 names in an ancient oak that's charted as far
+  as it can be, where `places` takes about 10 ms.
+- Reading commands and names, that a line of moves does stop once the horn is free, and the wording
+  of hints and messages.
