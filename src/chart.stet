@@ -1,5 +1,4 @@
 // What the player has learned. The code here is never given an oak: only its claims speak of one.
-import arrays
 import ./horn { Layer, Move, Pose, Shape, max_layers, slot_count }
 import ./oak { Oak }
 
@@ -95,7 +94,12 @@ pub fn Chart.known_oak(self, shape: Shape) -> Oak {
     }
   }
 
-  Oak { shape, notches: arrays.map(@marks, ring => arrays.map(ring, mark => mark == :notch)) }
+  var notches = [[false; slot_count]; max_layers]
+  for layer in 0..max_layers {
+    for slot in 0..slot_count { notches[layer][slot] = @marks[layer][slot] == :notch }
+  }
+
+  Oak { shape, notches }
 }
 
 pub fn Chart.forecast(self, shape: Shape, pose: Pose, move: Move) -> Forecast {
