@@ -1,8 +1,11 @@
 # Notes
 
 ## Open questions about the spec
-- **Is `places fork` refused for its extra word?** The ticket's refusal speaks only of `name`,
-  `forget` and `go`. So here it gets "That isn't a command", as it did before and as `hint fork` does.
+- **Should a hint go by my chart even when the chart's way out isn't a shortest one?** The ticket asks
+  for the chart's way whenever there is one, but a longer way would break rule 6, which the ticket
+  doesn't name. So here rule 6 wins: that hint comes from the real tree, without "Your chart shows the
+  way", even if the two ways begin alike. In young oak 39, after `aasdwasdwwaawww` and `restart`, it
+  says that freedom is 13 moves away, while `go out` takes 15.
 
 ## Rules that must always hold
 1. A move succeeds exactly when every ridge has room, so no ridge is ever inside solid wood.
@@ -15,14 +18,19 @@
    same in any oak that fits my chart.
 8. I can always get back to a place that I've named, by the shortest way that my chart shows.
 9. Undoing a walk puts the horn and every loose layer back as they were.
+10. When a hint says that my chart shows the way, `go out` from there begins with the hinted moves,
+    and takes just as many moves as the hint says.
+11. A hint moves nothing, and leaves my chart and my names as they were.
 
 ## Other rules that a player would notice
 - A loose layer turns with the horn only while a ridge is in it, and then stays as it was left.
 - The player knows the ridges, the number of layers and which are loose. Only the notches are hidden.
 - When several depths resist at once, only the shallowest is felt. So a blocked move also
   establishes that the ridges nearer the bark had room.
-- What `hint` says comes from the real tree, so it may use what the player hasn't learned. It puts
-  nothing on the chart.
+- When the way that `go out` would walk is a shortest way out, `hint` goes by it, and adds "Your chart
+  shows the way." It makes no difference whether the player has been free, or has been that way. Any
+  other hint comes from the real tree, so it may use what the player hasn't learned. Either counts as
+  one hint.
 - A push against the heartwood doesn't count as meeting solid wood. Only a move that a layer resists
   does.
 - A young oak has 5 layers (1 loose) and 2 ridges, an old one 7 (2 loose) and 3, and an ancient one
@@ -44,6 +52,7 @@
   `untried` are taken. A name that's in use moves to the new place. A place may have several names,
   and there's no limit on their number.
 - `name`, `forget`, `places` and `go` each stand alone on their line. A refusal changes nothing.
+- `places fork` gets "That isn't a command", as `hint fork` does.
 - A walk makes only moves that the chart calls open, and as few as it can, whether or not the player
   has been that way. Of equally short walks, it takes the one that comes first where they first
   differ, in the order pull, push, left, right. It may pass through freedom without stopping.
