@@ -14,6 +14,9 @@ data Walk { began: Size, ended: Size }
 // The moves by which `undo` went back.
 pub type Undone = move(Move) | walk(List<Move>)
 
+// A shortest way out, and whether it's the one that `go out` would walk.
+pub data Hint { way_out: List<Move>, is_on_chart: Bool }
+
 pub type Game {
   puzzle: Puzzle,  // This is private, so that the screen can't give the notches away.
   pub readonly pose: Pose,
@@ -327,15 +330,20 @@ fn Game.goal_for(self, destination: Destination) -> Goal? {
   }
 }
 
-// Returns a shortest way out from here, which is empty if the horn is free.
-pub fn Game.hint(edit self) -> List<Move> {
-  claim route.is_shortest_way(@puzzle.oak, @pose, result, :freedom)
+// Returns a shortest way out from here, which is empty if the horn is free. It's the chart's way,
+// unless the chart shows none that's so short.
+pub fn Game.hint(edit self) -> Hint {
+  claim route.is_shortest_way(@puzzle.oak, @pose, result.way_out, :freedom)
   claim identical(self, Game { ..old self, hints: @hints })
-  claim @hints == old @hints + if result.is_empty() { 0 } else { 1 }
+  claim @hints == old @hints + if result.way_out.is_empty() { 0 } else { 1 }
 
-  way_out = @way_out()
-  if not way_out.is_empty() { @hints += 1 }
-  way_out
+  shortest = @way_out()
+  if not shortest.is_empty() { @hints += 1 }
+  if @way_to(:out) is some(charted) and charted.size == shortest.size {
+    return Hint { way_out: charted, is_on_chart: true }
+  }
+
+  Hint { way_out: shortest, is_on_chart: false }
 }
 
 fn Game.way_out(self) -> List<Move> {

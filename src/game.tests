@@ -14,7 +14,7 @@ fn random_game(edit rng: random.Rng) -> Game {
 
 test "a hint may call for pushing deeper first" {
   var game = game_in(detour_oak(), Pose { reach: 2 })
-  expect game.hint().first() == :push and game.hints == 1
+  expect game.hint().way_out.first() == :push and game.hints == 1
 }
 
 test "undo skips blocked attempts, and stops at the start" {
@@ -54,8 +54,8 @@ test "typed moves aren't taken for a walk that was undone or restarted" {
 test "after any wandering, each hint is one move nearer to freedom" (seed: u32, moves: List<Move>) {
   var rng = random.new(seed), game = random_game(edit rng)
   for move in moves { _ = game.attempt(move) }
-  for left in reverse 1..=game.hint().size {
-    way_out = game.hint()
+  for left in reverse 1..=game.hint().way_out.size {
+    way_out = game.hint().way_out
     expect way_out.size == left and game.attempt(way_out[0]) == :gave
   }
 

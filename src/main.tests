@@ -38,7 +38,14 @@ test "the way out ends the line of moves, and even its last pull can be undone" 
     told = replies("wddssaawwddwww ssss\nhint\nundo\nhint\n")
     expect told.contains("Your way out took 14 moves, and none is shorter.")
     expect told.contains("The unicorn is free, and needs no hints.")
-    expect told.ends_with("Hint: pull once. Freedom is 1 move away.\n\n")
+    expect told.ends_with("Hint: pull once. Freedom is 1 move away. Your chart shows the way.\n\n")
+  })
+}
+
+test "a hint doesn't go by a charted way that's longer than the shortest" with scenarios {
+  with_game(() => {
+    told = replies("new 39\naasdwasdwwaawww\nrestart\nhint\ngo out")
+    expect told.contains("Hint: twist left twice. Freedom is 13 moves away.\n\nYou walk 15 moves:")
   })
 }
 

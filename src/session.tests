@@ -1,7 +1,9 @@
 import random
 import ./horn { opposite }
 import ./model { Tree }
+import ./oak { Oak }
 import ./puzzle { Puzzle }
+import ./route
 import ./samples { random_oak, random_start }
 
 // A move that was typed, or a whole walk, with the place where it began.
@@ -12,6 +14,7 @@ data Leg { moves: List<Move>, is_walk: Bool, began_at: List<Int> }
 data Player {
   session: Session,
   tree: Tree,
+  oak: Oak,
   fewest_moves: Int,
   legs: List<Leg> = [],
   places: Map<Text, List<Int>> = Map(),
@@ -24,6 +27,7 @@ fn Player.new(given: Puzzle) -> Player {
   player = Player {
     session,
     tree: Tree(given.oak, given.start.reach),
+    oak: given.oak,
     fewest_moves: given.way_out.size,
   }
 
@@ -162,6 +166,14 @@ fn Player.restart(edit self) {
   @expect_chart(@say("restart"))
 }
 
+// The way that a hint should go by, and whether it should say that the chart shows it. The model
+// finds the chart's way, and the proved search finds the real tree's.
+fn Player.way_to_hint(self) -> (List<Move>, Bool) {
+  shortest = route.shortest(@oak, @session.game.pose) else panic("there's a way out")
+  charted = @tree.best_walk(tree => tree.is_free()) else return (shortest, false)
+  if charted.steps.size > shortest.size { (shortest, false) } else { (charted.moves(), true) }
+}
+
 // Does what the hint's words say, and returns how far away it said that freedom was.
 fn Player.follow_hint(edit self) -> Int {
   told = @say("hint")[0]
@@ -171,6 +183,8 @@ fn Player.follow_hint(edit self) -> Int {
   }
 
   @hints += 1
+  (way, is_on_chart) = @way_to_hint()
+  expect told.ends_with(if is_on_chart { " away. Your chart shows the way." } else { " away." })
   words = told.words().map(word => word.trim_suffix("."))
   at = words.find_where(word => Move.from_name(word) is not none) else panic("it names a move")
   times = match words[at + 1] {
@@ -179,10 +193,14 @@ fn Player.follow_hint(edit self) -> Int {
     count => count.to_int() else panic("it says how often")
   }
 
+  move = Move.from_name(words[at]) else panic("it was found")
+  expect way[..times] == List.filled(times, move) and way.get(times) != move
+  expect told.contains(". Freedom is {way.size} move")
+
   before = @move_count()
-  @play(List.filled(times, Move.from_name(words[at]) else panic("it was found")))
+  @play(way[..times])
   expect @move_count() == before + times
-  words[words.size - 3].to_int() else panic("it says how far")
+  way.size
 }
 
 fn Player.escape(edit self) {

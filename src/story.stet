@@ -1,5 +1,5 @@
 // Puts what happens into words.
-import ./game { Game }
+import ./game { Game, Hint }
 import ./horn { Move }
 import ./oak { Feel }
 import ./place { Destination, Name }
@@ -78,7 +78,8 @@ fn motion(game: Game, move: Move) -> Text {
 }
 
 // Gives away only the first move of a way out, and how many times in a row it's made.
-pub fn hint(way_out: [Move]) -> Text {
+pub fn hint(given: Hint) -> Text {
+  way_out = given.way_out
   first = way_out.first() else return "The unicorn is free, and needs no hints."
   times = match way_out.find_where(move => move != first) else way_out.size {
     1 => "once"
@@ -87,7 +88,8 @@ pub fn hint(way_out: [Move]) -> Text {
   }
 
   advice = if first == :push { "go deeper first, and push" } else { action(first) }
-  "Hint: {advice} {times}. Freedom is {way_out.size.with_noun("move")} away."
+  told = "Hint: {advice} {times}. Freedom is {way_out.size.with_noun("move")} away."
+  if given.is_on_chart { "{told} Your chart shows the way." } else { told }
 }
 
 table key(move: Move) -> Str {

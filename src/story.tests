@@ -1,11 +1,19 @@
 import ./puzzle { Puzzle }
 import ./samples { drawn_oak, loose_oak }
 
-test hint {
+fn uncharted_hint(way_out: [Move]) -> Text { hint(Hint { way_out, is_on_chart: false }) }
+
+test uncharted_hint {
   [:pull]                      => "Hint: pull once. Freedom is 1 move away."
   [:push, :push, :left, :push] => "Hint: go deeper first, and push twice. Freedom is 4 moves away."
   [:left, :left, :left, :pull] => "Hint: twist left 3 times. Freedom is 4 moves away."
   []                           => "The unicorn is free, and needs no hints."
+}
+
+test "a hint says when the chart shows the way, unless the unicorn is free" {
+  expect hint(Hint { way_out: [:push, :left, :pull], is_on_chart: true })
+    == "Hint: go deeper first, and push once. Freedom is 3 moves away. Your chart shows the way."
+  expect hint(Hint { way_out: [], is_on_chart: true }) == "The unicorn is free, and needs no hints."
 }
 
 test "each attempt is told, with the loose layers that it turned" {
