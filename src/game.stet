@@ -334,11 +334,23 @@ fn Game.goal_for(self, destination: Destination) -> Goal? {
 // unless the chart shows none that's so short.
 pub fn Game.hint(edit self) -> Hint {
   claim route.is_shortest_way(@puzzle.oak, @pose, result.way_out, :freedom)
+  claim if result.is_on_chart {
+    @way_to(:out) == result.way_out
+  } else {
+    result.way_out == @way_out()
+      and if @way_to(:out) is some(longer) { longer.size > result.way_out.size }
+  }
+
   claim identical(self, Game { ..old self, hints: @hints })
   claim @hints == old @hints + if result.way_out.is_empty() { 0 } else { 1 }
 
   shortest = @way_out()
   if not shortest.is_empty() { @hints += 1 }
+  proof walk_is_never_blocked(self, :out, @puzzle.oak)
+  prove if @way_to(:out) is some(way) {
+    route.is_allowed_way(@puzzle.oak, @pose, Move.all, route.Plan { moves: way }.moves, :freedom)
+  }
+
   if @way_to(:out) is some(charted) and charted.size == shortest.size {
     return Hint { way_out: charted, is_on_chart: true }
   }

@@ -195,3 +195,13 @@ pub fn walks_are_reversible(start: Game, destination: Destination) -> Bool {
   proof trail_decides_the_place(start, game)
   game.pose == start.pose and game.trail == start.trail
 }
+
+// When a hint says that the chart shows the way, `go out` makes just the moves of the hint's way.
+pub fn charted_hints_are_walked(start: Game) -> Bool {
+  claim result
+
+  var game = copy start
+  hint = game.hint()
+  if not hint.is_on_chart { return true }
+  game.walk(:out) == hint.way_out and game.trail == start.trail + hint.way_out
+}

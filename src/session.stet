@@ -50,7 +50,8 @@ pub fn Session.respond(edit self, command: Command) -> List<Text>? {
       and @game.hints == before.hints
     :restart =>
       @game.trail.is_empty() and @game.bumps == before.bumps and @game.hints == before.hints
-    :hint => @game.trail == before.trail
+    :hint => @game.pose == before.pose
+      and @game.trail == before.trail
       and @game.bumps == before.bumps
       and @game.hints == before.hints + if before.pose.is_free() { 0 } else { 1 }
     :new(_, _) => @game.trail.is_empty() and @game.bumps == 0 and @game.hints == 0
