@@ -283,7 +283,7 @@ pub fn Game.walk(edit self, destination: Destination) -> List<Move>? {
     spec from = @pose
     proof step_is_sure(known, @puzzle.oak, @pose, way[done..], goal)
     feel = @puzzle.oak.attempt(edit @pose, move)
-    prove feel is :gave
+    prove feel is :gave  // So the panic below is never reached.
     if feel is not :gave { panic("a walk is never blocked") }
     proof trail_grows(known, @puzzle.start, from, @trail, move, @pose)
     @trail.push(move)
