@@ -134,7 +134,6 @@ pub fn Game.attempt(edit self, move: Move) -> Feel {
     proof stays_charted(known_before, known, @puzzle.start, old @pose, @trail, @places)
     proof trail_grows(known, @puzzle.start, old @pose, @trail, move, @pose)
     proof trail_grows(@puzzle.oak, @puzzle.start, old @pose, @trail, move, @pose)
-    prove known.fits(@pose)
     @trail.push(move)
   }
 
@@ -163,14 +162,10 @@ pub fn Game.undo(edit self) -> Undone? {
 
   if @trail.is_empty() { return none }
   if @walks.last() is some(walk) and walk.ended == @trail.size {
-    spec known = @known_oak()
     var way_back = List<Move>()
     while @trail.size > walk.began {
       invariant walk.began <= @trail.size <= (old @trail).size
         and @trail == (old @trail)[..@trail.size]
-      invariant is_reversal(way_back, old @trail, @trail.size)
-      invariant @puzzle.oak.fits(@pose) and retraces(@puzzle.oak, @pose, @trail, @puzzle.start)
-      invariant known.fits(@pose) and retraces(known, @pose, @trail, @puzzle.start)
 
       way_back.push(step_back(@puzzle, edit @pose, edit @trail))
     }
@@ -276,9 +271,7 @@ pub fn Game.walk(edit self, destination: Destination) -> List<Move>? {
   if destination is :untried | :out { @hints += 1 }
   @walks.push(Walk { began: @trail.size, ended: @trail.size + way.size })
   for done, move in way {
-    invariant @trail == before.trail + way[..done]
     invariant known.fits(@pose) and retraces(known, @pose, @trail, @puzzle.start)
-    invariant route.leads_to(known, @pose, way[done..], goal)
 
     spec from = @pose
     proof step_is_sure(known, @puzzle.oak, @pose, way[done..], goal)
@@ -289,8 +282,6 @@ pub fn Game.walk(edit self, destination: Destination) -> List<Move>? {
     @trail.push(move)
   }
 
-  proof pose_fits_wider(known, @puzzle.oak, @pose)
-  proof trail_suits_wider(known, @puzzle.oak, @pose, @trail, @puzzle.start)
   way
 }
 

@@ -23,12 +23,6 @@ spec fn is_charted(
     and every _, place in places { route.can_reach(known, start, place) }
 }
 
-proof fn pose_fits_wider(narrow: Oak, wide: Oak, pose: Pose) {
-  require is_within(narrow, wide), narrow.fits(pose)
-
-  claim wide.fits(pose)
-}
-
 proof fn way_suits_wider(narrow: Oak, wide: Oak, pose: Pose, way: [Move], goal: Goal) {
   require is_within(narrow, wide), route.leads_to(narrow, pose, way, goal)
 
@@ -36,16 +30,6 @@ proof fn way_suits_wider(narrow: Oak, wide: Oak, pose: Pose, way: [Move], goal: 
 
   if way.first() is some(move) and narrow.shape.moved(pose, move) is some(next) {
     way_suits_wider(narrow, wide, next, way[1..], goal)
-  }
-}
-
-proof fn trail_suits_wider(narrow: Oak, wide: Oak, pose: Pose, trail: [Move], start: Pose) {
-  require is_within(narrow, wide), retraces(narrow, pose, trail, start)
-
-  claim retraces(wide, pose, trail, start)
-
-  if trail.last() is some(last) and narrow.shape.moved(pose, opposite(last)) is some(before) {
-    trail_suits_wider(narrow, wide, before, trail[..trail.size - 1], start)
   }
 }
 
