@@ -44,6 +44,16 @@ alone on its line:
 A walk's moves count as typed ones do, and `undo` takes back the whole walk. `go untried` and `go out`
 each count as one hint if they make a move.
 
+### Hints
+A hint gives the first move of a shortest way out, how many times in a row to make it, and the moves
+left. When your chart already shows such a way, the hint goes by the one that `go out` would walk, and
+says so:
+
+    Hint: twist left once. Freedom is 13 moves away. Your chart shows the way.
+
+Without that last sentence, the hint comes from the real tree. Either your chart shows no way out, or
+it shows only longer ones, which `go out` will still walk. Both kinds count as one hint.
+
 ## How sure it is
 **Proved**
 - A pull or a push moves every ridge by one layer, and a twist moves it by one place. A layer turns
@@ -55,6 +65,10 @@ each count as one hint if they make a move.
 - No moves can trap the unicorn: there's a way out from wherever you are.
 - The search behind a hint always finds a way out, and a shortest one. So is what's left of it after
   each of its moves. Putting it into words is only tested.
+- A hint goes by the chart exactly when the way that `go out` would walk is a shortest way out, and
+  `go out` then makes just the moves of the hint's way. That "Your chart shows the way" is printed for
+  those hints, and no others, is only tested.
+- A hint moves nothing, and leaves the chart and the names as they were.
 - An oak has the layers, and a shortest way out of the length, that NOTES.md gives for its age. Every
   way out of it has a push, and turns a loose layer.
 - The chart is true of the oak, and of exactly those other oaks that would have felt the same so
@@ -92,8 +106,9 @@ end. Those about replies stop at the lines that are handed to `main` to print.
 - The chart's rows for the open air and the heartwood. Whole games at each age compare every chart,
   with its last line, and every score with those of a separate model of the tree.
 - Which of two equally short walks is taken, and the keys that a reply gives for it. That model has
-  its own search, and the same games compare every walk and every list of places with it.
-- That walks and `places` are fast. A script has 1,000 names in an ancient oak that's charted as far
-  as it can be, where `places` takes about 10 ms.
+  its own search, and the same games compare every walk, every list of places and every hint that
+  goes by the chart with it.
+- That walks, hints and `places` are fast. A script has 1,000 names in an ancient oak that's charted
+  as far as it can be, where `places` takes about 10 ms.
 - Reading commands and names, that a line of moves does stop once the horn is free, and the wording
   of hints and messages.
