@@ -56,59 +56,72 @@ it shows only longer ones, which `go out` will still walk. Both kinds count as o
 
 ## How sure it is
 **Proved**
+
+Moves
 - A pull or a push moves every ridge by one layer, and a twist moves it by one place. A layer turns
   with the horn exactly when it's loose and has a ridge in it.
-- A move succeeds exactly when every ridge has room, unless the horn is already free for a pull, or
-  against the heartwood for a push. No ridge is ever inside solid wood.
+- A move succeeds exactly when every ridge has room, except that you can't pull a free horn, or push
+  into the heartwood. No ridge is ever inside solid wood.
 - A blocked move changes nothing in the tree.
 - The opposite of a successful move succeeds, and puts everything back.
+- A line's moves are made in order, and stop early only at one that fails or frees the horn.
+
+Oaks
 - No moves can trap the unicorn: there's a way out from wherever you are.
-- The search behind a hint always finds a way out, and a shortest one. So is what's left of it after
-  each of its moves. Putting it into words is only tested.
-- A hint goes by the chart exactly when the way that `go out` would walk is a shortest way out, and
-  `go out` then makes just the moves of the hint's way. That "Your chart shows the way" is printed for
-  those hints, and no others, is only tested.
+- An oak has the number of layers that NOTES.md gives for its age, and its shortest way out is in the
+  range given there. Every way out from the start has a push, and turns a loose layer.
+
+The chart
+- The chart is true of the oak. It holds all that you've felt, and nothing more.
+- It never loses a mark, and only an attempted move adds one.
+- A move that the chart calls open or blocked really is. A move is called untried only if the marks
+  can't tell.
+- When the chart is drawn, each layer's row shows its depth, its ridge and its latest marks, turned as
+  the layer is. So no `.` or `#` is a guess or gives anything away.
+
+Hints
+- A hint goes by a shortest way out, so following hints gets you out in as few moves as are possible
+  from where you are.
+- If the way that `go out` would walk is a shortest way out, the hint goes by that very way. Otherwise
+  it comes from the real tree.
 - A hint moves nothing, and leaves the chart and the names as they were.
-- An oak has the layers, and a shortest way out of the length, that NOTES.md gives for its age. Every
-  way out of it has a push, and turns a loose layer.
-- The chart is true of the oak, and of exactly those other oaks that would have felt the same so
-  far. It never loses a mark, and only an attempted move adds one.
-- A move that the chart calls open or blocked is so, and it's called untried only if the marks can't
-  tell. Printing that on the chart's last line is only tested.
-- In the chart that ends a reply, each layer's row has its depth, its ridge, and the chart's marks
-  as they are then, turned as the layer is. So no `.` or `#` is a guess or gives anything away.
-- A line's moves are made in order, and stop short only at one that fails or frees the horn.
-- Each move that succeeds, each that a layer resists and each hint that's given is counted once.
-  `undo` and `restart` take moves off the count, and keep the chart and the other two counts. `new`
-  starts all three again. Printing the counts is only tested.
-- A walk makes only moves that the chart calls open, and ends where you asked. No such way there is
-  shorter, and you stay put only if you're there already or there's no such way.
+
+Names and walks
+- A walk ends where you asked, by as few moves as it can of those that the chart calls open. You stay
+  put only if you're there already, or the chart shows no way.
 - A walk is never blocked, leaves the chart as it was, and is the same in any oak that fits the chart.
 - The chart always shows a way to each place that you've named. `places` has each name once, in
-  order, with the length of a shortest such way. Putting that into words is only tested.
-- Only `name`, `forget` and `new` change the names, and the first two change just the one.
-- A walk's moves are counted, and so is one hint for a `go untried` or a `go out` that makes a move.
-- When the latest move on the count ends a walk, `undo` reverses all of that walk, and keeps its
-  hint. The horn and every loose layer are then as they were before it.
+  alphabetical order, with the length of the walk there.
+- Only `name`, `forget` and `new` change the names. `name` and `forget` change just the one you give.
+- When the last move on the count ends a walk, `undo` takes back that whole walk. The horn and every
+  loose layer are then as they were before it.
 
-The proofs say nothing of time or memory, or of a search or a growing oak that never comes to an
-end. Those about replies stop at the lines that are handed to `main` to print.
+The score
+- Three things are counted, once each: moves that succeed, whether typed or walked, moves that a layer
+  resists, and hints. A `go untried` or a `go out` that makes a move counts as one hint.
+- `undo` and `restart` take moves off the count, but keep the other two counts and the chart. `new`
+  starts all three counts again.
+
+These proofs cover what the game does and works out. Of what it prints, they cover just the layers'
+rows on the chart, up to the point where `main` writes them out. They say nothing of time or memory, or
+of whether a search or the growing of an oak comes to an end.
 
 **Checked on every call**
 - Each oak's way out is also played through before you're given that oak, and so is each hint's.
   A walk is first played through on what the chart shows. That check is proved never to fail.
 
 **Only tested**
+- Reading the commands and names that you type, and that a line of moves does stop once the horn is free.
+- The rest of what's printed. That includes the chart's last line, its rows for the open air and the
+  heartwood, the score, the list of places, a walk's keys, and the move and numbers in a hint. It also
+  includes saying "Your chart shows the way" for just the hints that go by the chart.
+- Which of two equally short walks is taken.
 - That growing an oak and searching it come to an end, and that it has its age's numbers of ridges
   and loose layers.
 - That a number gives the oak that it always has, and that `--age`, `--number` and `new` lead to it.
   Four oaks are compared in full, and 72 by the length of their ways out.
-- The chart's rows for the open air and the heartwood. Whole games at each age compare every chart,
-  with its last line, and every score with those of a separate model of the tree.
-- Which of two equally short walks is taken, and the keys that a reply gives for it. That model has
-  its own search, and the same games compare every walk, every list of places and every hint that
-  goes by the chart with it.
 - That walks, hints and `places` are fast. A script has 1,000 names in an ancient oak that's charted
   as far as it can be, where `places` takes about 10 ms.
-- Reading commands and names, that a line of moves does stop once the horn is free, and the wording
-  of hints and messages.
+
+The tests play whole games at each age beside a separate model of the tree, which has its own search.
+They compare every chart, score, walk and list of places, and every hint that goes by the chart.
