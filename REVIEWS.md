@@ -28,3 +28,34 @@
 - The other gaps that NOTES.md names. In young oak 12, after `a`, the chart says `pull: wood at 3`, and
   a pull is resisted at depth 2. Getting free by `undo` or `go NAME` tells no score. Both are as
   described, and do no harm.
+
+## 2027-01-08, a second review, at 38e1690
+**No bug found.** This review looked where the one above didn't. That one's question about hints is
+still open.
+
+### For the owner to decide
+- **One slip can lose a whole chart.** NOTES.md says that nothing is saved, and neither `q` nor `new`
+  asks first. `q` is next to the move keys `w` and `a`, so `q` for `w` ends a long game at once, with
+  no reply. After `new`, `undo` says "There's no move to undo." Going back by number gives the same
+  oak, but a blank chart and no names. To see it with `--number 4`, type `wddssaawwddwww`, `name x`,
+  `new`, `new young 4` and `go out`, which says "The chart shows no way out yet."
+
+### What was tried
+- Charting all that can be reached of oaks 20,000 to 20,059 of each age, in 5,810 untried moves. A
+  blocked move never changed the place or the hint's distance, and `undo` reversed each other one. The
+  drawn horn kept its shape, in the tree and in the open air.
+- 10,800 hints from random places on those full charts, about half of them with the horn free. Each of
+  the others went by the chart, and agreed with `go out` in its move, its repeats and its length.
+- `new` at the end of each of those games, with and without an age or a number. The 324,720 replies
+  after it were the same as a fresh program's, so nothing carries over.
+- 10,148 numbers from 10,000 to 2^56, at each age. Every oak suits its age, and the slowest grew in
+  0.4 s. In 2,000 starts with no number, oaks repeated about as often as chance would have it.
+- Lines that resemble commands: `pull 3`, `twist left twice`, `go left`, `uu`, arrow keys, and 20 forms
+  of `new`. Words made only of move keys, such as `sad` and `was`, are played as moves.
+- In a terminal: stopping and resuming in the middle of a line, resizing, Ctrl-C, Ctrl-D and Ctrl-S.
+  Also non-blocking pipes with a slow reader, closed input, and a byte-order mark.
+- A file of commands that's reached through a link, or changed during play. If it's replaced or added
+  to, the game plays what it held at first. If it's cut short, the game says "it's busy" and exits
+  with 1.
+- Long sessions: 160,000 walks and as many undos took 0.3 s, and 20,000 `new`s took 34 s. Time grew in
+  step with the input, and memory stayed under 20 MB.
