@@ -24,7 +24,36 @@ pub table Mistake | advice: Str {
   taken_name      | "The names out and untried are taken."
 }
 
+spec fn words_of(line: Str) -> List<List<u8>> { line.lower_ascii().bytes.word_list() }
+
+// The line has just this word, in either case and with any spaces around it.
+pub spec fn is_only(line: Str, word: Str) -> Bool { words_of(line) == [word.bytes] }
+
+// The line is `new [AGE] [NUMBER]`.
+pub spec fn is_well_formed_new(line: Str) -> Bool {
+  words = words_of(line)
+  words.size > 0 and words[0] == "new".bytes and match words.size {
+    1 => true
+    2 => is_age(words[1]) or is_number(words[1])
+    3 => is_age(words[1]) and is_number(words[2])
+    else => false
+  }
+}
+
+spec fn is_age(word: [u8]) -> Bool {
+  word == "young".bytes or word == "old".bytes or word == "ancient".bytes
+}
+
+spec fn is_number(word: [u8]) -> Bool {
+  word.parse_digits(10) is some(number) and number <= 1 << 56
+}
+
 pub fn parse(line: Str) -> Command {
+  // Nothing is saved, so the two commands that give up the chart have to be typed in full.
+  claim (succeeds and result is :quit) == is_only(line, "quit")
+  claim (succeeds and result is :new(_, _)) == is_well_formed_new(line)
+  claim never panics
+
   lower = line.lower_ascii()
   words = lower.words().list()
   match words {

@@ -1,6 +1,5 @@
 import cli
 import io
-import ./command
 import ./puzzle { Age }
 import ./session { Session }
 import ./story
@@ -27,11 +26,6 @@ fn main() -> u8 {
   loop {
     next_line = input.read_line() catch e { return io.report(1, "unicorn: {e}") }
     line = next_line else return 0
-    order = command.parse(line.utf8_lossy()) catch mistake {
-      print_paragraph([mistake.advice])
-      continue
-    }
-
-    print_paragraph(session.respond(order) else return 0)
+    print_paragraph(session.answer(line.utf8_lossy()) else return 0)
   }
 }

@@ -101,6 +101,15 @@ test "nothing is read after quit" with scenarios {
   with_game(() => { expect replies("quit\npull\n") == "" })
 }
 
+test "no key, alone or beside a move's, ends the game or loses the chart or a name" with scenarios {
+  with_game(() => {
+    (before, after) = each(("", ""), ("w", ""), ("", "a"), ("", " w"))
+    slips = List.filled_by(128, key => "{before}{Char(u8(key))}{after}\n").join("")
+    told = replies("wddssaawwddwww\nname x\nrestart\n{slips}restart\ngo x")
+    expect told.contains("You walk 14 moves: wddssaawwddwww.")
+  })
+}
+
 test "options choose the oak, and a wrong one is refused" with scenarios {
   with_game(() => {
     expect run_command("--age old --number 1").stdout.contains("This is old oak 1.")

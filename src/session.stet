@@ -24,8 +24,19 @@ pub fn Session.introduction(self) -> List<Text> {
   @with_full_chart("This is {@age} oak {@number}. Its shortest way out takes {shortest} moves.")
 }
 
-// Returns none if the player quits.
-pub fn Session.respond(edit self, command: Command) -> List<Text>? {
+// Returns the reply to a line that the player typed, or none if it ends the game.
+pub fn Session.answer(edit self, line: Str) -> List<Text>? {
+  claim (result is none) == command.is_only(line, "quit")
+  claim command.is_well_formed_new(line) or @game.chart.keeps((old @game).chart)
+  claim if command.is_only(line, "q") { identical(self, old self) }
+
+  order = command.parse(line) catch mistake { return [mistake.advice] }
+  @respond(order)
+}
+
+fn Session.respond(edit self, command: Command) -> List<Text>? {
+  claim (result is none) == (command is :quit)
+
   // A reply ends with the chart of the game as the command left it, or else with the score, unless
   // it's just one message.
   claim if result is some(lines) {
@@ -40,6 +51,7 @@ pub fn Session.respond(edit self, command: Command) -> List<Text>? {
   }
 
   claim command is :moves(_) | :new(_, _) or @game.chart == (old @game).chart
+  claim command is :new(_, _) or @game.chart.keeps((old @game).chart)
 
   // What each command does to the score.
   spec before = old @game
@@ -142,6 +154,7 @@ spec fn has_played(before: Game, moves: [Move], after: Game) -> Bool {
 fn Session.play(edit self, moves: [Move]) -> List<Text> {
   claim screen.ends_with_chart(result, @game) or ends_with_score(result, @game)
   claim has_played(old @game, moves, @game)
+  claim @game.chart.keeps((old @game).chart)
   claim identical(@game.places, (old @game).places)
 
   var lines = List<Text>()
