@@ -21,6 +21,9 @@
 10. When a hint says that my chart shows the way, `go out` from there begins with the hinted moves,
     and takes just as many moves as the hint says.
 11. A hint moves nothing, and leaves my chart and my names as they were.
+12. No line that I type ends the game, except `quit`.
+13. Short of leaving the game, only a well-formed `new` can take my chart away.
+14. `q` changes nothing: not my place, my chart, my names, my counts, or what `undo` would take back.
 
 ## Other rules that a player would notice
 - A loose layer turns with the horn only while a ridge is in it, and then stays as it was left.
@@ -61,4 +64,7 @@
 - When the latest move on the count is a walk's last, `undo` takes back that whole walk, but not its
   hint.
 - Walks and `places` feel instant, even in an ancient oak with hundreds of names.
-- Nothing is saved. The end of input ends the game, as `quit` does.
+- `quit` and the end of input end the game at once, with no reply and exit code 0.
+- A line that has only `q`, in either case and with any spaces around it, always gets "To leave, type
+  quit. Your chart won't be saved." That isn't a question, so the next line is read as any other is.
+  `qq`, `wq` and `q w` get "That isn't a command".

@@ -29,6 +29,9 @@ With `--number 4`, the line `pull left` gives:
 ends join. A row in `( )` is a loose layer, which turns with the horn while a ridge is in it. The
 last line is what the chart says of each move from here.
 
+Nothing is saved. `quit` and `new` both give up your chart and your names, and neither asks first, so
+each has to be typed in full. A `q` by itself only tells you how to leave.
+
 ### Names and walks
 A place is the horn's depth and twist, together with how every loose layer is turned. The game can
 walk you to one, by as few moves as it can of those that the chart calls open. Each of these stands

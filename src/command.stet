@@ -22,6 +22,7 @@ pub table Mistake | advice: Str {
   bad_new         | "After new may come an age (young, old or ancient) and then a number, as in: new old 7"
   bad_name        | "After name, forget or go comes one name of 1 to 20 letters."
   taken_name      | "The names out and untried are taken."
+  lone_q          | "To leave, type quit. Your chart won't be saved."
 }
 
 spec fn words_of(line: Str) -> List<List<u8>> { line.lower_ascii().bytes.word_list() }
@@ -63,7 +64,8 @@ pub fn parse(line: Str) -> Command {
     ["places"] => :places
     ["restart"] => :restart
     ["help"] | ["?"] => :help
-    ["quit"] | ["q"] => :quit
+    ["quit"] => :quit
+    ["q"] => fail Mistake.lone_q  // It's next to w and a, so it may well be a slip.
     ["name", ..] => :name(parse_name(words[1..]))
     ["forget", ..] => :forget(parse_name(words[1..]))
     ["go", "untried"] => :go(:untried)

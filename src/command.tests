@@ -5,7 +5,6 @@ test parse {
   ""                    => :chart
   "c"                   => :chart
   "u"                   => :undo
-  "q"                   => :quit
   "h"                   => :hint
   "undo"                => :undo
   "restart"             => :restart
@@ -21,6 +20,8 @@ test parse {
   "go untried"          => :go(:untried)
   "GO OUT"              => :go(:out)
   "Places"              => :places
+  "name q"              => :name("q")
+  "go quit"             => :go(:named("quit"))
   "forget z"            => :forget("z")
 }
 
@@ -28,6 +29,11 @@ test "one word that isn't a move spoils the whole line" {
   expect parse(
     each("pull sideways", "wwx", "twist", "twist pull", "pull hint", "pull 2", "é")
   ) fails :unknown_word
+}
+
+test "q is told how to leave only if it's alone on its line" {
+  expect parse(each("q", "Q", " \tq  ")) fails :lone_q
+  expect parse(each("qq", "wq", "q w", "q q", "qui", "quit w", "w quit")) fails :unknown_word
 }
 
 test "new takes only an age and a number" {

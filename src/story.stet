@@ -32,7 +32,7 @@ pub const help = """
     restart               go back to the start, and keep the chart
     chart         (c)     show the chart again
     new [AGE] [NUMBER]    try another oak: young, old or ancient
-    help (?), quit (q)
+    help (?), quit
 
   A line may hold several moves, as in "push left left" or "saa".
   They stop at the first that's blocked.
