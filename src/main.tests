@@ -188,7 +188,7 @@ test "help explains the commands about places, and says which count as hints" wi
 // Each is a whole game. Its first line has the options, and a line that begins with > is typed.
 const transcripts = embed "transcripts/"
 
-test "games with names, walks and hints go as their transcripts say" with scenarios {
+test "whole games go as their transcripts say" with scenarios {
   set_time_limit(120s)
   with_game(() => {
     (_, bytes) = transcripts[each(0..transcripts.size)]
