@@ -1,11 +1,7 @@
 # Notes
 
 ## Open questions about the spec
-- **Should a hint go by my chart even when the chart's way out isn't a shortest one?** The ticket asks
-  for the chart's way whenever there is one, but a longer way would break rule 6, which the ticket
-  doesn't name. So here rule 6 wins: that hint comes from the real tree, without "Your chart shows the
-  way", even if the two ways begin alike. In young oak 39, after `aasdwasdwwaawww` and `restart`, it
-  says that freedom is 13 moves away, while `go out` takes 15.
+None.
 
 ## Rules that must always hold
 1. A move succeeds exactly when every ridge has room, so no ridge is ever inside solid wood.
@@ -34,6 +30,8 @@
   shows the way." It makes no difference whether the player has been free, or has been that way. Any
   other hint comes from the real tree, so it may use what the player hasn't learned. Either counts as
   one hint.
+- A hint always goes by a shortest way out. When the chart shows only a longer way, the hint comes from
+  the real tree, without "Your chart shows the way", even if the two ways begin alike.
 - A push against the heartwood doesn't count as meeting solid wood. Only a move that a layer resists
   does.
 - A young oak has 5 layers (1 loose) and 2 ridges, an old one 7 (2 loose) and 3, and an ancient one
@@ -50,6 +48,8 @@
   told each time that a typed pull or `go out` frees it, but not when `undo` or another walk does.
 - `undo` and `restart` take moves off the final count, but keep the chart, the names, and the counts
   of hints and of blocked moves. `new` keeps only the age, unless it's given another.
+- `new` doesn't ask first, since it has to be typed in full. Coming back to an oak by its number begins
+  with a blank chart.
 - A place is the horn's depth and twist, together with how every loose layer is turned.
 - A name is 1 to 20 letters from a to z, typed in either case and shown in lower case. `out` and
   `untried` are taken. A name that's in use moves to the new place. A place may have several names,
