@@ -105,6 +105,13 @@ The score
 - `undo` and `restart` take moves off the count, but keep the other two counts and the chart. `new`
   starts all three counts again.
 
+Leaving
+- The game takes a line as a request to leave exactly when it has only `quit`. Working out which
+  command a line is can't crash it.
+- No line takes a mark off the chart, except a well-formed `new`.
+- A line that has only `q` changes nothing: not your place, your chart, your names, your counts, or
+  what `undo` would take back.
+
 These proofs cover what the game does and works out. Of what it prints, they cover just the layers'
 rows on the chart, up to the point where `main` writes them out. They say nothing of time or memory, or
 of whether a search or the growing of an oak comes to an end.
@@ -114,10 +121,13 @@ of whether a search or the growing of an oak comes to an end.
   A walk is first played through on what the chart shows. That check is proved never to fail.
 
 **Only tested**
-- Reading the commands and names that you type, and that a line of moves does stop once the horn is free.
+- Reading the commands and names that you type, beyond what's under Leaving, and that a line of moves
+  does stop once the horn is free.
+- That `main` goes on reading lines until `quit` or the end of input, and that carrying out a command
+  never crashes the game.
 - The rest of what's printed. That includes the chart's last line, its rows for the open air and the
-  heartwood, the score, the list of places, a walk's keys, and the move and numbers in a hint. It also
-  includes saying "Your chart shows the way" for just the hints that go by the chart.
+  heartwood, the score, the list of places, a walk's keys, the reply to `q`, and the move and numbers in
+  a hint. It also includes saying "Your chart shows the way" for just the hints that go by the chart.
 - Which of two equally short walks is taken.
 - That growing an oak and searching it come to an end, and that it has its age's numbers of ridges
   and loose layers.
