@@ -113,7 +113,10 @@ test "no key, alone or beside a move's, ends the game or loses the chart or a na
 test "options choose the oak, and a wrong one is refused" with scenarios {
   with_game(() => {
     expect run_command("--age old --number 1").stdout.contains("This is old oak 1.")
-    expect run_command(each("--age elm", "--number -1")).exit_code == 2
+
+    (option, value) = each(("--age", "elm"), ("--number", "-1"), ("--number", "72057594037927937"))
+    refused = run_command("{option} {value}")
+    expect refused.exit_code == 2 and refused.stdout == "" and refused.stderr.contains(option)
   })
 }
 
