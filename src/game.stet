@@ -2,11 +2,12 @@
 part game_proof
 
 import ./chart { Chart }
-import ./horn { Move, Pose, Shape, opposite }
+import ./horn { Move, Pose, Shape }
 import ./oak { Feel, Oak }
 import ./place { Destination, Name }
 import ./puzzle { Puzzle }
 import ./route { Goal }
+import ./trails
 
 // A walk's moves are `trail[began..ended]`.
 data Walk { began: Size, ended: Size }
@@ -29,7 +30,7 @@ pub type Game {
 }
   claim @puzzle.oak.fits(@pose)
   claim @chart.is_true_of(@puzzle.oak)
-  claim retraces(@puzzle.oak, @pose, @trail, @puzzle.start)
+  claim trails.retraces(@puzzle.oak, @pose, @trail, @puzzle.start)
   claim is_charted(@chart.known_oak(@puzzle.oak.shape), @puzzle.start, @pose, @trail, @places)
   claim are_in_order(@walks, @trail.size)
 
@@ -52,22 +53,6 @@ pub type Game {
 
   // So names outlast undo and restart.
   claim every method except [name_place, forget] { identical(@places, old @places) }
-
-// Reversing the trail, from its last move to its first, succeeds and ends at the start.
-spec fn retraces(oak: Oak, pose: Pose, trail: [Move], start: Pose) -> Bool {
-  last = trail.last() else return pose == start
-  oak.shape.moved(pose, opposite(last)) is some(before)
-    and oak.fits(before)
-    and retraces(oak, before, trail[..trail.size - 1], start)
-}
-
-proof fn trail_grows(oak: Oak, start: Pose, pose: Pose, trail: [Move], move: Move, next: Pose) {
-  require oak.fits(pose), oak.shape.moved(pose, move) == next, retraces(oak, pose, trail, start)
-
-  claim retraces(oak, next, trail + [move], start)
-
-  horn.opposite_returns(oak.shape, pose, move)
-}
 
 spec fn are_in_order(walks: [Walk], trail_size: Int) -> Bool {
   every j in 0..walks.size {
@@ -132,8 +117,8 @@ pub fn Game.attempt(edit self, move: Move) -> Feel {
     @chart.record(shape, tried, none)
     spec known = @chart.known_oak(shape)
     proof stays_charted(known_before, known, @puzzle.start, old @pose, @trail, @places)
-    proof trail_grows(known, @puzzle.start, old @pose, @trail, move, @pose)
-    proof trail_grows(@puzzle.oak, @puzzle.start, old @pose, @trail, move, @pose)
+    proof trails.trail_grows(known, @puzzle.start, old @pose, @trail, move, @pose)
+    proof trails.trail_grows(@puzzle.oak, @puzzle.start, old @pose, @trail, move, @pose)
     @trail.push(move)
   }
 
@@ -154,9 +139,9 @@ pub fn Game.undo(edit self) -> Undone? {
   claim @walks == (old @walks)[..(old @walks).size - if result is some(:walk(_)) { 1 } else { 0 }]
   claim (result is some(:walk(_))) == (old self).has_just_walked()
   claim match result {
-    some(:move(back)) =>
-      is_reversal([back], old @trail, @trail.size) and @shape().moved(old @pose, back) == @pose
-    some(:walk(way_back)) => is_reversal(way_back, old @trail, @trail.size)
+    some(:move(back)) => trails.is_reversal([back], old @trail, @trail.size)
+      and @shape().moved(old @pose, back) == @pose
+    some(:walk(way_back)) => trails.is_reversal(way_back, old @trail, @trail.size)
     none => (old @trail).is_empty() and @pose == old @pose
   }
 
@@ -167,35 +152,14 @@ pub fn Game.undo(edit self) -> Undone? {
       invariant walk.began <= @trail.size <= (old @trail).size
         and @trail == (old @trail)[..@trail.size]
 
-      way_back.push(step_back(@puzzle, edit @pose, edit @trail))
+      way_back.push(trails.step_back(@puzzle, edit @pose, edit @trail))
     }
 
     _ = @walks.pop()
     return :walk(way_back)
   }
 
-  :move(step_back(@puzzle, edit @pose, edit @trail))
-}
-
-// These are the opposites of the trail's moves, from its last back to the `kept` that stay.
-spec fn is_reversal(way_back: [Move], trail: [Move], kept: Size) -> Bool {
-  way_back.size == trail.size - kept
-    and every i in 0..way_back.size { way_back[i] == opposite(trail[trail.size - 1 - i]) }
-}
-
-// Reverses the last move of the trail, and returns the move that did so.
-fn step_back(puzzle: Puzzle, edit pose: Pose, edit trail: List<Move>) -> Move {
-  proved require trail.size > 0,
-    puzzle.oak.fits(pose),
-    retraces(puzzle.oak, pose, trail, puzzle.start)
-
-  claim never panics
-  claim trail == (old trail)[..(old trail).size - 1] and result == opposite((old trail)[trail.size])
-  claim puzzle.oak.shape.moved(old pose, result) == pose
-
-  back = opposite(trail.remove(trail.size - 1))
-  if puzzle.oak.attempt(edit pose, back) is not :gave { panic("every move can be reversed") }
-  back
+  :move(trails.step_back(@puzzle, edit @pose, edit @trail))
 }
 
 // Puts the horn and the loose layers back as they began, and keeps the chart and the counts.
@@ -203,7 +167,7 @@ pub fn Game.restart(edit self) {
   claim identical(self, Game { ..old self, pose: @pose, trail: @trail, walks: @walks })
   claim @pose == @puzzle.start and @trail.is_empty() and @walks.is_empty()
 
-  proof trail_leads_here(@known_oak(), @pose, @trail, @puzzle.start)
+  proof trails.trail_leads_here(@known_oak(), @pose, @trail, @puzzle.start)
   @pose = @puzzle.start
   @trail.clear()
   @walks.clear()
@@ -216,7 +180,7 @@ pub fn Game.name_place(edit self, name: Name) {
     other == name or @places.get(other) == (old @places).get(other)
   }
 
-  proof trail_leads_here(@known_oak(), @pose, @trail, @puzzle.start)
+  proof trails.trail_leads_here(@known_oak(), @pose, @trail, @puzzle.start)
   @places[name] = @pose
 }
 
@@ -271,14 +235,14 @@ pub fn Game.walk(edit self, destination: Destination) -> List<Move>? {
   if destination is :untried | :out { @hints += 1 }
   @walks.push(Walk { began: @trail.size, ended: @trail.size + way.size })
   for done, move in way {
-    invariant known.fits(@pose) and retraces(known, @pose, @trail, @puzzle.start)
+    invariant known.fits(@pose) and trails.retraces(known, @pose, @trail, @puzzle.start)
 
     spec from = @pose
     proof step_is_sure(known, @puzzle.oak, @pose, way[done..], goal)
     feel = @puzzle.oak.attempt(edit @pose, move)
     prove feel is :gave  // So the panic below is never reached.
     if feel is not :gave { panic("a walk is never blocked") }
-    proof trail_grows(known, @puzzle.start, from, @trail, move, @pose)
+    proof trails.trail_grows(known, @puzzle.start, from, @trail, move, @pose)
     @trail.push(move)
   }
 

@@ -1,4 +1,5 @@
-// Why a walk is never blocked, and why the chart always shows a way back to a named place.
+// The proofs behind game.stet, in two groups: why a way that the chart shows stays open as the
+// chart grows, and then what holds of a whole game. Those about a trail alone are in trails.stet.
 part of game
 
 // Whatever has room in the narrow oak has room in the wide one.
@@ -19,7 +20,7 @@ spec fn is_charted(
   places: Map<Name, Pose>,
 ) -> Bool {
   known.fits(pose)
-    and retraces(known, pose, trail, start)
+    and trails.retraces(known, pose, trail, start)
     and every _, place in places { route.can_reach(known, start, place) }
 }
 
@@ -63,46 +64,16 @@ proof fn stays_charted(
   }
 }
 
-proof fn trail_leads_here(oak: Oak, pose: Pose, trail: [Move], start: Pose) {
-  require oak.fits(pose), retraces(oak, pose, trail, start)
-
-  claim oak.fits(start) and route.leads_to(oak, start, trail, :place(pose))
-
-  if trail.last() is some(last) and oak.shape.moved(pose, opposite(last)) is some(before) {
-    trail_leads_here(oak, before, trail[..trail.size - 1], start)
-    route.ways_join(oak, start, trail[..trail.size - 1], before, [last], :place(pose))
-  }
-}
-
-// Goes back along the trail, and then takes a way from the start.
-spec fn by_the_start(trail: [Move], way: [Move]) -> [Move] {
-  last = trail.last() else return way
-  [opposite(last)] + by_the_start(trail[..trail.size - 1], way)
-}
-
-proof fn way_by_the_start(
-  oak: Oak,
-  start: Pose,
-  pose: Pose,
-  trail: [Move],
-  way: [Move],
-  goal: Goal,
-) {
-  require retraces(oak, pose, trail, start), route.leads_to(oak, start, way, goal)
-
-  claim route.leads_to(oak, pose, by_the_start(trail, way), goal)
-
-  if trail.last() is some(last) and oak.shape.moved(pose, opposite(last)) is some(before) {
-    way_by_the_start(oak, start, before, trail[..trail.size - 1], way, goal)
-  }
-}
-
 // Whatever the player has done, there's still a way out.
 pub proof fn is_never_trapped(game: Game) {
-  claim route.leads_out(game.puzzle.oak, game.pose, by_the_start(game.trail, game.puzzle.way_out))
+  claim route.leads_out(
+    game.puzzle.oak,
+    game.pose,
+    trails.by_the_start(game.trail, game.puzzle.way_out),
+  )
 
   puzzle = game.puzzle
-  way_by_the_start(puzzle.oak, puzzle.start, game.pose, game.trail, puzzle.way_out, :freedom)
+  trails.way_by_the_start(puzzle.oak, puzzle.start, game.pose, game.trail, puzzle.way_out, :freedom)
 }
 
 // Whatever the player has done, the chart shows a way to each named place.
@@ -117,7 +88,7 @@ pub proof fn places_stay_in_reach(game: Game) {
         route.can_reach(known, game.pose, place)
       }
     } by {
-      way_by_the_start(known, start, game.pose, game.trail, plan.moves, :place(place))
+      trails.way_by_the_start(known, start, game.pose, game.trail, plan.moves, :place(place))
     }
   }
 }
@@ -144,19 +115,6 @@ pub proof fn walk_is_never_blocked(game: Game, destination: Destination, oak: Oa
   }
 }
 
-proof fn trail_has_one_end(oak: Oak, start: Pose, trail: [Move], one: Pose, other: Pose) {
-  require oak.fits(one), retraces(oak, one, trail, start)
-  require oak.fits(other), retraces(oak, other, trail, start)
-
-  claim one == other
-
-  if trail.last() is some(last)
-      and oak.shape.moved(one, opposite(last)) is some(before_one)
-      and oak.shape.moved(other, opposite(last)) is some(before_other) {
-    trail_has_one_end(oak, start, trail[..trail.size - 1], before_one, before_other)
-  }
-}
-
 // So when undo cuts the trail back to what it was before a walk, the horn and every loose layer are
 // as they were then, whatever was done and undone in between.
 pub proof fn trail_decides_the_place(earlier: Game, later: Game) {
@@ -164,7 +122,7 @@ pub proof fn trail_decides_the_place(earlier: Game, later: Game) {
 
   claim earlier.pose == later.pose
 
-  trail_has_one_end(
+  trails.trail_has_one_end(
     earlier.puzzle.oak, earlier.puzzle.start, earlier.trail, earlier.pose, later.pose,
   )
 }
