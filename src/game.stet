@@ -7,10 +7,7 @@ import ./oak { Feel, Oak }
 import ./place { Destination, Name }
 import ./puzzle { Puzzle }
 import ./route { Goal }
-import ./trails
-
-// A walk's moves are `trail[began..ended]`.
-data Walk { began: Size, ended: Size }
+import ./trails { Step }
 
 // The moves by which `undo` went back.
 pub type Undone = move(Move) | walk(List<Move>)
@@ -22,8 +19,7 @@ pub type Game {
   puzzle: Puzzle,  // This is private, so that the screen can't give the notches away.
   pub readonly pose: Pose,
   pub readonly chart: Chart,
-  pub readonly trail: List<Move> = [],  // the moves that led here, less those that were undone
-  walks: List<Walk> = [],               // the walks that are in the trail, in order
+  pub readonly trail: List<Step> = [],  // the moves that led here, less those that were undone
   pub readonly places: Map<Name, Pose> = Map(),
   pub readonly bumps: Int = 0,
   pub readonly hints: Int = 0,
@@ -32,7 +28,7 @@ pub type Game {
   claim @chart.is_true_of(@puzzle.oak)
   claim trails.retraces(@puzzle.oak, @pose, @trail, @puzzle.start)
   claim is_charted(@chart.known_oak(@puzzle.oak.shape), @puzzle.start, @pose, @trail, @places)
-  claim are_in_order(@walks, @trail.size)
+  claim trails.has_whole_walks(@trail)
 
   // Nothing that the player does changes the oak, rubs out a mark or lowers a count.
   claim every method {
@@ -48,18 +44,11 @@ pub type Game {
   // Only `hint` and `walk` charge for a hint, and they do so only if they give the player a move.
   claim every method except [hint, walk] { @hints == old @hints }
 
-  // Typed moves never join a walk, or make one.
-  claim every method except [walk, undo, restart] { @walks == old @walks }
+  // Each of these four says in its own claims what it does to the trail.
+  claim every method except [attempt, walk, undo, restart] { @trail == old @trail }
 
   // So names outlast undo and restart.
   claim every method except [name_place, forget] { identical(@places, old @places) }
-
-spec fn are_in_order(walks: [Walk], trail_size: Int) -> Bool {
-  every j in 0..walks.size {
-    walks[j].began < walks[j].ended <= trail_size
-      and every i in 0..j { walks[i].ended <= walks[j].began }
-  }
-}
 
 pub fn Game.new(take puzzle: Puzzle) -> Game {
   claim result.puzzle == puzzle and result.pose == puzzle.start
@@ -86,7 +75,7 @@ pub fn Game.attempt(edit self, move: Move) -> Feel {
   claim @puzzle == old @puzzle and @puzzle.oak.feels(old @pose, move, result)
   claim if result is :gave { @shape().moved(old @pose, move) == @pose } else { @pose == old @pose }
   claim @chart.keeps(old @chart)
-  claim @trail == if result is :gave { old @trail + [move] } else { old @trail }
+  claim @trail == if result is :gave { old @trail + trails.typed([move]) } else { old @trail }
   claim @bumps == old @bumps + if result is :resisted(_) { 1 } else { 0 }
 
   // The chart rules out every oak that would have felt different, and none that would have felt the
@@ -115,29 +104,23 @@ pub fn Game.attempt(edit self, move: Move) -> Feel {
     @bumps += 1
   } else {
     @chart.record(shape, tried, none)
+    step = Step { move, origin: :typed }
     spec known = @chart.known_oak(shape)
     proof stays_charted(known_before, known, @puzzle.start, old @pose, @trail, @places)
-    proof trails.trail_grows(known, @puzzle.start, old @pose, @trail, move, @pose)
-    proof trails.trail_grows(@puzzle.oak, @puzzle.start, old @pose, @trail, move, @pose)
-    @trail.push(move)
+    proof trails.trail_grows(known, @puzzle.start, old @pose, @trail, step, @pose)
+    proof trails.trail_grows(@puzzle.oak, @puzzle.start, old @pose, @trail, step, @pose)
+    @trail.push(step)
   }
 
   feel
 }
 
-spec fn Game.has_just_walked(self) -> Bool { @walks.last()?.ended == @trail.size }
-
-pub spec fn Game.size_after_undo(self) -> Int {
-  if @has_just_walked() { @walks[@walks.size - 1].began } else { max(@trail.size - 1, 0) }
-}
-
 // Reverses the last move of the trail, or the whole walk if that move ended one.
 pub fn Game.undo(edit self) -> Undone? {
   claim never panics
-  claim identical(self, Game { ..old self, pose: @pose, trail: @trail, walks: @walks })
-  claim @trail == (old @trail)[..(old self).size_after_undo()]
-  claim @walks == (old @walks)[..(old @walks).size - if result is some(:walk(_)) { 1 } else { 0 }]
-  claim (result is some(:walk(_))) == (old self).has_just_walked()
+  claim identical(self, Game { ..old self, pose: @pose, trail: @trail })
+  claim trails.drops_last_leg(old @trail, @trail)
+  claim (result is some(:move(_))) == ((old @trail).last()?.origin == :typed)
   claim match result {
     some(:move(back)) => trails.is_reversal([back], old @trail, @trail.size)
       and @shape().moved(old @pose, back) == @pose
@@ -145,32 +128,30 @@ pub fn Game.undo(edit self) -> Undone? {
     none => (old @trail).is_empty() and @pose == old @pose
   }
 
-  if @trail.is_empty() { return none }
-  if @walks.last() is some(walk) and walk.ended == @trail.size {
-    var way_back = List<Move>()
-    while @trail.size > walk.began {
-      invariant walk.began <= @trail.size <= (old @trail).size
-        and @trail == (old @trail)[..@trail.size]
-
-      way_back.push(trails.step_back(@puzzle, edit @pose, edit @trail))
-    }
-
-    _ = @walks.pop()
-    return :walk(way_back)
+  leg_start = try @trail.find_last_where(step => step.origin is not :walk_rest)
+  if @trail[leg_start].origin is :typed {
+    return :move(trails.step_back(@puzzle, edit @pose, edit @trail))
   }
 
-  :move(trails.step_back(@puzzle, edit @pose, edit @trail))
+  var way_back = List<Move>()
+  while @trail.size > leg_start {
+    invariant leg_start <= @trail.size <= (old @trail).size
+      and @trail == (old @trail)[..@trail.size]
+
+    way_back.push(trails.step_back(@puzzle, edit @pose, edit @trail))
+  }
+
+  :walk(way_back)
 }
 
 // Puts the horn and the loose layers back as they began, and keeps the chart and the counts.
 pub fn Game.restart(edit self) {
-  claim identical(self, Game { ..old self, pose: @pose, trail: @trail, walks: @walks })
-  claim @pose == @puzzle.start and @trail.is_empty() and @walks.is_empty()
+  claim identical(self, Game { ..old self, pose: @pose, trail: @trail })
+  claim @pose == @puzzle.start and @trail.is_empty()
 
   proof trails.trail_leads_here(@known_oak(), @pose, @trail, @puzzle.start)
   @pose = @puzzle.start
   @trail.clear()
-  @walks.clear()
 }
 
 pub fn Game.name_place(edit self, name: Name) {
@@ -217,11 +198,7 @@ pub fn Game.walk(edit self, destination: Destination) -> List<Move>? {
   claim if result is not none { before.is_at(destination, @pose) }
   claim @bumps == before.bumps
   claim if result is some(way) and way.size > 0 {
-    @trail == before.trail + way
-      and @walks.size == before.walks.size + 1
-      and @walks[..before.walks.size] == before.walks
-      and @walks[before.walks.size].began == before.trail.size
-      and @has_just_walked()
+    @trail == before.trail + trails.walked(way)
       and @hints == before.hints + if destination is :named(_) { 0 } else { 1 }
   } else {
     identical(self, before)
@@ -233,17 +210,17 @@ pub fn Game.walk(edit self, destination: Destination) -> List<Move>? {
   spec known = @known_oak()
   spec goal = @goal_for(destination) else Goal.nowhere
   if destination is :untried | :out { @hints += 1 }
-  @walks.push(Walk { began: @trail.size, ended: @trail.size + way.size })
   for done, move in way {
     invariant known.fits(@pose) and trails.retraces(known, @pose, @trail, @puzzle.start)
 
+    step = Step { move, origin: if done == 0 { :walk_start } else { :walk_rest } }
     spec from = @pose
     proof step_is_sure(known, @puzzle.oak, @pose, way[done..], goal)
     feel = @puzzle.oak.attempt(edit @pose, move)
     prove feel is :gave  // So the panic below is never reached.
     if feel is not :gave { panic("a walk is never blocked") }
-    proof trails.trail_grows(known, @puzzle.start, from, @trail, move, @pose)
-    @trail.push(move)
+    proof trails.trail_grows(known, @puzzle.start, from, @trail, step, @pose)
+    @trail.push(step)
   }
 
   way

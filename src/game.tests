@@ -37,7 +37,7 @@ test "undo takes back a whole walk, once the moves after it are undone" {
   expect game.undo() == :move(:left)
   expect game.undo() == :walk([:left, :pull]) and game.pose == Pose { reach: 2 }
   expect game.undo() == :walk([:push, :right]) and game.pose == Pose { reach: 3, twist: 1 }
-  expect game.undo() == :move(:left) and game.trail == [:push]
+  expect game.undo() == :move(:left) and game.trail == [Step { move: :push, origin: :typed }]
 }
 
 test "typed moves aren't taken for a walk that was undone or restarted" {

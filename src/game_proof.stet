@@ -16,7 +16,7 @@ spec fn is_charted(
   known: Oak,
   start: Pose,
   pose: Pose,
-  trail: [Move],
+  trail: [Step],
   places: Map<Name, Pose>,
 ) -> Bool {
   known.fits(pose)
@@ -46,7 +46,7 @@ proof fn stays_charted(
   wide: Oak,
   start: Pose,
   pose: Pose,
-  trail: [Move],
+  trail: [Step],
   places: Map<Name, Pose>,
 ) {
   require is_within(narrow, wide), is_charted(narrow, start, pose, trail, places)
@@ -132,8 +132,10 @@ pub fn walks_are_reversible(start: Game, destination: Destination) -> Bool {
   claim result
 
   var game = copy start
-  if game.walk(destination) is not some([_, ..]) { return true }
+  way = game.walk(destination) else return true
+  if way.is_empty() { return true }
   _ = game.undo()
+  proof trails.walk_is_one_leg(start.trail, way, game.trail)
   proof trail_decides_the_place(start, game)
   game.pose == start.pose and game.trail == start.trail
 }
@@ -145,5 +147,6 @@ pub fn charted_hints_are_walked(start: Game) -> Bool {
   var game = copy start
   hint = game.hint()
   if not hint.is_on_chart { return true }
-  game.walk(:out) == hint.way_out and game.trail == start.trail + hint.way_out
+  game.walk(:out) == hint.way_out
+    and game.trail.map(step => step.move) == start.trail.map(step => step.move) + hint.way_out
 }

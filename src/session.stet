@@ -6,6 +6,7 @@ import ./place { Destination, Name }
 import ./puzzle { Age }
 import ./screen
 import ./story
+import ./trails
 
 pub type Session { age: Age, number: Size, game: Game }
 
@@ -57,7 +58,7 @@ fn Session.respond(edit self, command: Command) -> List<Text>? {
   spec before = old @game
   claim match command {
     :moves(moves) => has_played(before, moves, @game)
-    :undo => @game.trail == before.trail[..before.size_after_undo()]
+    :undo => trails.drops_last_leg(before.trail, @game.trail)
       and @game.bumps == before.bumps
       and @game.hints == before.hints
     :restart =>
@@ -124,7 +125,7 @@ spec fn keeps_other_names(before: Game, name: Name, after: Game) -> Bool {
 spec fn has_walked(before: Game, destination: Destination, after: Game) -> Bool {
   if before.way_to(destination) is some(way) and way.size > 0 {
     before.is_at(destination, after.pose)
-      and after.trail == before.trail + way
+      and after.trail == before.trail + trails.walked(way)
       and after.bumps == before.bumps
       and after.hints == before.hints + if destination is :untried | :out { 1 } else { 0 }
   } else {
@@ -139,7 +140,7 @@ spec fn has_played(before: Game, moves: [Move], after: Game) -> Bool {
   if not (0 <= made <= moves.size) { return false }
 
   is_freed = made > 0 and moves[made - 1] == :pull and after.pose.is_free()
-  after.trail == before.trail + moves[..made]
+  after.trail == before.trail + trails.typed(moves[..made])
     and after.hints == before.hints
     and if made == moves.size or is_freed {
       after.bumps == before.bumps
@@ -159,7 +160,7 @@ fn Session.play(edit self, moves: [Move]) -> List<Text> {
 
   var lines = List<Text>()
   for at, move in moves {
-    invariant @game.trail == (old @game).trail + moves[..at]
+    invariant @game.trail == (old @game).trail + trails.typed(moves[..at])
     invariant not (at > 0 and moves[at - 1] == :pull and @game.pose.is_free())
 
     was_free = @game.pose.is_free()
