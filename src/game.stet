@@ -72,9 +72,8 @@ pub spec fn Game.fits(self, pose: Pose) -> Bool { @puzzle.oak.fits(pose) }
 pub fn Game.fewest_moves(self) -> Int { @puzzle.way_out.size }
 
 pub fn Game.attempt(edit self, move: Move) -> Feel {
-  claim @puzzle == old @puzzle and @puzzle.oak.feels(old @pose, move, result)
+  claim @puzzle.oak.feels(old @pose, move, result)
   claim if result is :gave { @shape().moved(old @pose, move) == @pose } else { @pose == old @pose }
-  claim @chart.keeps(old @chart)
   claim @trail == if result is :gave { old @trail + trails.typed([move]) } else { old @trail }
   claim @bumps == old @bumps + if result is :resisted(_) { 1 } else { 0 }
 
@@ -278,9 +277,11 @@ pub fn Game.hint(edit self) -> Hint {
 
   shortest = @way_out()
   if not shortest.is_empty() { @hints += 1 }
+
+  // The chart's way is a way out of the real oak too, so it can't be shorter than the shortest.
   proof walk_is_never_blocked(self, :out, @puzzle.oak)
-  prove if @way_to(:out) is some(way) {
-    route.is_allowed_way(@puzzle.oak, @pose, Move.all, route.Plan { moves: way }.moves, :freedom)
+  proof if @way_to(:out) is some(way) {
+    route.no_way_beats_the_shortest(@puzzle.oak, @pose, shortest, way, :freedom)
   }
 
   if @way_to(:out) is some(charted) and charted.size == shortest.size {

@@ -168,3 +168,19 @@ proof fn no_way_beats_the_search(oak: Oak, start: Pose, distances: Distances, pl
     way_stays_in_sight(oak, start, distances, plan.moves, place)
   }
 }
+
+pub proof fn no_way_beats_the_shortest(
+  oak: Oak,
+  start: Pose,
+  best: [Move],
+  other: [Move],
+  goal: Goal,
+) {
+  require is_shortest_way(oak, start, best, goal), leads_to(oak, start, other, goal)
+
+  claim other.size >= best.size
+
+  // `takes_at_least` speaks of every Plan, but the prover only tries the ones that are mentioned.
+  plan = Plan { moves: other }
+  prove is_allowed_way(oak, start, Move.all, plan.moves, goal)
+}
