@@ -1,4 +1,6 @@
 // Carries out the player's commands, and returns the lines to print.
+part session_promises
+
 import ./command { Command }
 import ./game { Game }
 import ./horn { Move }
@@ -38,47 +40,22 @@ pub fn Session.answer(edit self, line: Str) -> List<Text>? {
 fn Session.respond(edit self, command: Command) -> List<Text>? {
   claim (result is none) == (command is :quit)
 
-  // A reply ends with the chart of the game as the command left it, or else with the score, unless
-  // it's just one message.
-  claim if result is some(lines) {
-    screen.ends_with_chart(lines, @game) or match command {
-      :moves(_) => ends_with_score(lines, @game)
-      :undo => (old @game).trail.is_empty() and lines.size == 1
-      :go(destination) => lines.size == 1 or (destination is :out and ends_with_score(lines, @game))
-      :name(_) | :forget(_) | :hint | :help => lines.size == 1
-      :places => lines == story.places(@game.distances())
-      :chart | :restart | :new(_, _) | :quit => false
-    }
-  }
-
-  claim command is :moves(_) | :new(_, _) or @game.chart == (old @game).chart
-  claim command is :new(_, _) or @game.chart.keeps((old @game).chart)
-
-  // What each command does to the score.
+  // Each command has one rule, in session_promises.stet.
   spec before = old @game
+  spec reply = result else []
   claim match command {
-    :moves(moves) => has_played(before, moves, @game)
-    :undo => trails.drops_last_leg(before.trail, @game.trail)
-      and @game.bumps == before.bumps
-      and @game.hints == before.hints
-    :restart =>
-      @game.trail.is_empty() and @game.bumps == before.bumps and @game.hints == before.hints
-    :hint => @game.pose == before.pose
-      and @game.trail == before.trail
-      and @game.bumps == before.bumps
-      and @game.hints == before.hints + if before.pose.is_free() { 0 } else { 1 }
-    :new(_, _) => @game.trail.is_empty() and @game.bumps == 0 and @game.hints == 0
-    :name(_) | :forget(_) => has_same_score(before, @game)
-    :go(destination) => has_walked(before, destination, @game)
-    :places | :chart | :help | :quit => identical(@game, before)
-  }
-
-  // What each command does to the names.
-  claim match command {
-    :name(name) => @game.places.get(name) == before.pose and keeps_other_names(before, name, @game)
-    :forget(name) => not @game.places.has(name) and keeps_other_names(before, name, @game)
-    :new(_, _) => @game.places.is_empty()
-    else => identical(@game.places, before.places)
+    :moves(moves) => has_played(before, moves, @game, reply)
+    :name(name) => has_named(before, name, @game, reply)
+    :forget(name) => has_forgotten(before, name, @game, reply)
+    :places => has_listed_places(before, @game, reply)
+    :go(destination) => has_walked(before, destination, @game, reply)
+    :undo => has_undone(before, @game, reply)
+    :hint => has_hinted(before, @game, reply)
+    :chart => has_only_drawn(before, @game, reply)
+    :help => has_only_replied(before, @game, reply)
+    :quit => identical(@game, before)
+    :restart => has_restarted(before, @game, reply)
+    :new(_, _) => has_begun_again(@game, reply)
   }
 
   match command {
@@ -106,57 +83,9 @@ fn Session.respond(edit self, command: Command) -> List<Text>? {
   }
 }
 
-spec fn ends_with_score(lines: [Text], game: Game) -> Bool {
-  score = story.freedom(game)
-  game.pose.is_free() and lines.last_items(score.size) == score
-}
-
-spec fn has_same_score(before: Game, after: Game) -> Bool {
-  after.trail == before.trail and after.bumps == before.bumps and after.hints == before.hints
-}
-
-spec fn keeps_other_names(before: Game, name: Name, after: Game) -> Bool {
-  every other: Name {
-    other == name or after.places.get(other) == before.places.get(other)
-  }
-}
-
-// A walk's moves count as typed ones do. One that the game thought out costs a hint too.
-spec fn has_walked(before: Game, destination: Destination, after: Game) -> Bool {
-  if before.way_to(destination) is some(way) and way.size > 0 {
-    before.is_at(destination, after.pose)
-      and after.trail == before.trail + trails.walked(way)
-      and after.bumps == before.bumps
-      and after.hints == before.hints + if destination is :untried | :out { 1 } else { 0 }
-  } else {
-    identical(after, before)
-  }
-}
-
-// The trail gains the first moves of the line, and stops short only if the horn was just freed or
-// the next move fails. That move is counted if wood resisted it.
-spec fn has_played(before: Game, moves: [Move], after: Game) -> Bool {
-  made = after.trail.size - before.trail.size
-  if not (0 <= made <= moves.size) { return false }
-
-  is_freed = made > 0 and moves[made - 1] == :pull and after.pose.is_free()
-  after.trail == before.trail + trails.typed(moves[..made])
-    and after.hints == before.hints
-    and if made == moves.size or is_freed {
-      after.bumps == before.bumps
-    } else if after.shape().moved(after.pose, moves[made]) is some(next) {
-      not after.fits(next) and after.bumps == before.bumps + 1
-    } else {
-      after.bumps == before.bumps
-    }
-}
-
 // The moves stop at one that fails or frees the horn, since the rest were planned without knowing.
 fn Session.play(edit self, moves: [Move]) -> List<Text> {
-  claim screen.ends_with_chart(result, @game) or ends_with_score(result, @game)
-  claim has_played(old @game, moves, @game)
-  claim @game.chart.keeps((old @game).chart)
-  claim identical(@game.places, (old @game).places)
+  claim has_played(old @game, moves, @game, result)
 
   var lines = List<Text>()
   for at, move in moves {
@@ -181,7 +110,7 @@ fn Session.play(edit self, moves: [Move]) -> List<Text> {
 }
 
 fn Session.walk(edit self, destination: Destination) -> List<Text> {
-  claim has_walked(old @game, destination, @game)
+  claim has_walked(old @game, destination, @game, result)
 
   way = @game.walk(destination) else return [story.no_way(destination)]
   if way.is_empty() { return ["You're there already."] }
@@ -190,6 +119,8 @@ fn Session.walk(edit self, destination: Destination) -> List<Text> {
 }
 
 fn Session.undo(edit self) -> List<Text> {
+  claim has_undone(old @game, @game, result)
+
   undone = @game.undo() else return ["There's no move to undo."]
   match undone {
     :move(back) => @with_chart([story.attempt(@game, back, :gave)])
