@@ -17,13 +17,7 @@ pub type Command =
   | help
   | quit
 
-pub table Mistake | advice: Str {
-  unknown_word    | "That isn't a command. Try pull, push, left, right, hint or help."
-  bad_new         | "After new may come an age (young, old or ancient) and then a number, as in: new old 7"
-  bad_name        | "After name, forget or go comes one name of 1 to 20 letters."
-  taken_name      | "The names out and untried are taken."
-  lone_q          | "To leave, type quit. Your chart won't be saved."
-}
+pub type Mistake = unknown_word | bad_new | bad_name | taken_name | lone_q
 
 spec fn words_of(line: Str) -> List<List<u8>> { line.lower_ascii().bytes.word_list() }
 

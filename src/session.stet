@@ -1,4 +1,4 @@
-// Carries out the player's commands, and returns the lines to print.
+// Carries out the player's commands, and returns the lines to print. story.stet words them.
 part session_promises
 
 import ./command { Command }
@@ -23,8 +23,7 @@ pub fn Session.new(age: Age, chosen: Size?) -> Session {
 pub fn Session.introduction(self) -> List<Text> {
   claim screen.ends_with_chart(result, @game)
 
-  shortest = @game.fewest_moves()
-  @with_full_chart("This is {@age} oak {@number}. Its shortest way out takes {shortest} moves.")
+  @with_full_chart(story.introduction(@age, @number, @game.fewest_moves()))
 }
 
 // Returns the reply to a line that the player typed, or none if it ends the game.
@@ -33,7 +32,7 @@ pub fn Session.answer(edit self, line: Str) -> List<Text>? {
   claim command.is_well_formed_new(line) or @game.chart.keeps((old @game).chart)
   claim if command.is_only(line, "q") { identical(self, old self) }
 
-  order = command.parse(line) catch mistake { return [mistake.advice] }
+  order = command.parse(line) catch mistake { return [story.advice(mistake)] }
   @respond(order)
 }
 
@@ -62,19 +61,19 @@ fn Session.respond(edit self, command: Command) -> List<Text>? {
     :moves(moves) => @play(moves)
     :name(name) => {
       @game.name_place(name)
-      ["This place is now {name}."]
+      [story.named(name)]
     }
-    :forget(name) => [if @game.forget(name) { "You forget {name}." } else { story.no_such(name) }]
+    :forget(name) => [story.forget(name, was_named: @game.forget(name))]
     :places => story.places(@game.distances())
     :go(destination) => @walk(destination)
     :undo => @undo()
     :hint => [story.hint(@game.hint())]
-    :chart => @with_full_chart("This is {@age} oak {@number}.")
+    :chart => @with_full_chart(story.heading(@age, @number))
     :help => [story.help]
     :quit => none
     :restart => {
       @game.restart()
-      @with_chart(["You ease the horn back to where it first stuck."])
+      @with_chart([story.restarted])
     }
     :new(age, number) => {
       self = Session(age else @age, number)
@@ -98,10 +97,7 @@ fn Session.play(edit self, moves: [Move]) -> List<Text> {
     if @game.pose.is_free() and not was_free { return lines + story.freedom(@game) }
     if feel is not :gave {
       untried = moves.size - at - 1
-      if untried > 0 {
-        lines.push("You stop there, with {untried.with_noun("move")} untried.")
-      }
-
+      if untried > 0 { lines.push(story.stopped(untried)) }
       break
     }
   }
@@ -113,18 +109,18 @@ fn Session.walk(edit self, destination: Destination) -> List<Text> {
   claim has_walked(old @game, destination, @game, result)
 
   way = @game.walk(destination) else return [story.no_way(destination)]
-  if way.is_empty() { return ["You're there already."] }
-  told = "You walk {story.keys(way)}."
+  if way.is_empty() { return [story.already_there] }
+  told = story.walked(way)
   if destination is :out { [told] + story.freedom(@game) } else { @with_chart([told]) }
 }
 
 fn Session.undo(edit self) -> List<Text> {
   claim has_undone(old @game, @game, result)
 
-  undone = @game.undo() else return ["There's no move to undo."]
+  undone = @game.undo() else return [story.nothing_to_undo]
   match undone {
     :move(back) => @with_chart([story.attempt(@game, back, :gave)])
-    :walk(way_back) => @with_chart(["You walk back {story.keys(way_back)}."])
+    :walk(way_back) => @with_chart([story.walked_back(way_back)])
   }
 }
 

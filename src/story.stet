@@ -1,8 +1,11 @@
-// Puts what happens into words.
+// Puts what happens into words. Every sentence that the game says is here, and screen.stet draws
+// the chart, with its labels and its legend.
+import ./command { Mistake }
 import ./game { Game, Hint }
 import ./horn { Move }
 import ./oak { Feel }
 import ./place { Destination, Name }
+import ./puzzle { Age }
 import ./screen { depth_name }
 
 pub const opening = """
@@ -43,6 +46,24 @@ pub const help = """
   one hint if they make a move.
   """
 
+pub table advice(mistake: Mistake) -> Str {
+  :unknown_word => "That isn't a command. Try pull, push, left, right, hint or help."
+  :bad_new      => "After new may come an age (young, old or ancient) and then a number, as in: new old 7"
+  :bad_name     => "After name, forget or go comes one name of 1 to 20 letters."
+  :taken_name   => "The names out and untried are taken."
+  :lone_q       => "To leave, type quit. Your chart won't be saved."
+}
+
+pub const already_there = "You're there already."
+pub const nothing_to_undo = "There's no move to undo."
+pub const restarted = "You ease the horn back to where it first stuck."
+
+pub fn heading(age: Age, number: Size) -> Text { "This is {age} oak {number}." }
+
+pub fn introduction(age: Age, number: Size, fewest_moves: Int) -> Text {
+  "{heading(age, number)} Its shortest way out takes {fewest_moves} moves."
+}
+
 table action(move: Move) -> Str {
   :pull  => "pull"
   :push  => "push"
@@ -77,6 +98,8 @@ fn motion(game: Game, move: Move) -> Text {
   }
 }
 
+pub fn stopped(untried: Int) -> Text { "You stop there, with {untried.with_noun("move")} untried." }
+
 // Gives away only the first move of a way out, and how many times in a row it's made.
 pub fn hint(given: Hint) -> Text {
   way_out = given.way_out
@@ -99,7 +122,11 @@ table key(move: Move) -> Str {
   :right => "d"
 }
 
-pub fn keys(way: [Move]) -> Text {
+pub fn walked(way: [Move]) -> Text { "You walk {count_and_keys(way)}." }
+
+pub fn walked_back(way_back: [Move]) -> Text { "You walk back {count_and_keys(way_back)}." }
+
+fn count_and_keys(way: [Move]) -> Text {
   "{way.size.with_noun("move")}: {way.map(move => key(move)).join("")}"
 }
 
@@ -110,7 +137,13 @@ pub fn places(distances: [(Name, Int)]) -> List<Text> {
   })
 }
 
-pub fn no_such(name: Name) -> Text { "No place is named {name}." }
+pub fn named(name: Name) -> Text { "This place is now {name}." }
+
+pub fn forget(name: Name, was_named: Bool) -> Text {
+  if was_named { "You forget {name}." } else { no_such(name) }
+}
+
+fn no_such(name: Name) -> Text { "No place is named {name}." }
 
 pub fn no_way(destination: Destination) -> Text {
   match destination {
