@@ -110,3 +110,17 @@ table move_for_key(key: u8) -> Move? {
   'd'  => :right
   else => none
 }
+
+// Each move's key is found in the table above, once, as the program is built. A table that went
+// from moves to keys would make a long line slower to read.
+const keys: List<u8> = Move.all.map(move => find_key(move))
+
+fn find_key(move: Move) -> u8 {
+  for key in 0..256 {
+    if move_for_key(u8(key)) == move { return u8(key) }
+  }
+
+  panic("every move has a key")
+}
+
+pub fn key_for(move: Move) -> u8 { keys[Int(move)] }

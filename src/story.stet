@@ -115,19 +115,14 @@ pub fn hint(given: Hint) -> Text {
   if given.is_on_chart { "{told} Your chart shows the way." } else { told }
 }
 
-table key(move: Move) -> Str {
-  :pull  => "w"
-  :push  => "s"
-  :left  => "a"
-  :right => "d"
-}
-
 pub fn walked(way: [Move]) -> Text { "You walk {count_and_keys(way)}." }
 
 pub fn walked_back(way_back: [Move]) -> Text { "You walk back {count_and_keys(way_back)}." }
 
 fn count_and_keys(way: [Move]) -> Text {
-  "{way.size.with_noun("move")}: {way.map(move => key(move)).join("")}"
+  var told = "{way.size.with_noun("move")}: "
+  for move in way { told.push(command.key_for(move)) }
+  told
 }
 
 pub fn places(distances: [(Name, Int)]) -> List<Text> {
