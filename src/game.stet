@@ -6,7 +6,7 @@ import ./horn { Move, Pose, Shape }
 import ./oak { Feel, Oak }
 import ./place { Destination, Name }
 import ./puzzle { Puzzle }
-import ./route { Goal }
+import ./ways { Goal }
 import ./trails { Step }
 
 // The moves by which `undo` went back.
@@ -180,11 +180,11 @@ pub fn Game.distances(self) -> List<(Name, Int)> {
   claim never panics
   claim result.map(entry => entry.0) == @places.keys().sorted()
   claim every (name, count) in result {
-    @places.get(name) is some(place) and route.is_distance(@known_oak(), @pose, place, count)
+    @places.get(name) is some(place) and ways.is_distance(@known_oak(), @pose, place, count)
   }
 
   names = @places.keys().sorted()
-  found = route.distances_to(@known_oak(), @pose, names.map(name => @places[name]))
+  found = ways.distances_to(@known_oak(), @pose, names.map(name => @places[name]))
   proof places_stay_in_reach(self)
   List.filled_by(names.size, i => (names[i], found[i] else panic("every place can be reached")))
 }
@@ -229,8 +229,8 @@ pub fn Game.way_to(self, destination: Destination) -> List<Move>? {
   claim never panics
   claim match @goal_for(destination) {
     some(goal) => match result {
-      some(way) => route.is_shortest_way(@known_oak(), @pose, way, goal)
-      none => route.is_trapped(@known_oak(), @pose, Move.all, goal)
+      some(way) => ways.is_shortest_way(@known_oak(), @pose, way, goal)
+      none => ways.has_no_way(@known_oak(), @pose, Move.all, goal)
     }
     none => result is none
   }
@@ -238,7 +238,7 @@ pub fn Game.way_to(self, destination: Destination) -> List<Move>? {
   claim if destination is :named(name) { (result is not none) == @places.has(name) }
 
   proof places_stay_in_reach(self)
-  route.shortest(@known_oak(), @pose, goal: try @goal_for(destination))
+  ways.shortest(@known_oak(), @pose, goal: try @goal_for(destination))
 }
 
 pub spec fn Game.is_at(self, destination: Destination, pose: Pose) -> Bool {
@@ -264,7 +264,7 @@ fn Game.goal_for(self, destination: Destination) -> Goal? {
 // Returns a shortest way out from here, which is empty if the horn is free. It's the chart's way,
 // unless the chart shows none that's so short.
 pub fn Game.hint(edit self) -> Hint {
-  claim route.is_shortest_way(@puzzle.oak, @pose, result.way_out, :freedom)
+  claim ways.is_shortest_way(@puzzle.oak, @pose, result.way_out, :freedom)
   claim if result.is_on_chart {
     @way_to(:out) == result.way_out
   } else {
@@ -281,7 +281,7 @@ pub fn Game.hint(edit self) -> Hint {
   // The chart's way is a way out of the real oak too, so it can't be shorter than the shortest.
   proof walk_is_never_blocked(self, :out, @puzzle.oak)
   proof if @way_to(:out) is some(way) {
-    route.no_way_beats_the_shortest(@puzzle.oak, @pose, shortest, way, :freedom)
+    ways.no_way_beats_the_shortest(@puzzle.oak, @pose, shortest, way, :freedom)
   }
 
   if @way_to(:out) is some(charted) and charted.size == shortest.size {
@@ -293,8 +293,8 @@ pub fn Game.hint(edit self) -> Hint {
 
 fn Game.way_out(self) -> List<Move> {
   claim never panics
-  claim route.is_shortest_way(@puzzle.oak, @pose, result, :freedom)
+  claim ways.is_shortest_way(@puzzle.oak, @pose, result, :freedom)
 
   proof is_never_trapped(self)
-  route.shortest(@puzzle.oak, @pose) else panic("the search missed a way out")
+  ways.shortest(@puzzle.oak, @pose) else panic("the search missed a way out")
 }

@@ -95,7 +95,7 @@ test "a player who has only the chart gets out, though not at the first try" {
   set_time_limit(120s)
   var game = Game(puzzle.grow(each(puzzle.Age.all), each(1..=3)))
   while not game.pose.is_free() {
-    plan = route.shortest(hoped_for(game), game.pose) else panic("the chart shows no way out")
+    plan = ways.shortest(hoped_for(game), game.pose) else panic("the chart shows no way out")
     for move in plan {
       if game.attempt(move) is not :gave { break }
     }

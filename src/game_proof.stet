@@ -21,13 +21,13 @@ spec fn is_charted(
 ) -> Bool {
   known.fits(pose)
     and trails.retraces(known, pose, trail, start)
-    and every _, place in places { route.can_reach(known, start, place) }
+    and every _, place in places { ways.can_reach(known, start, place) }
 }
 
 proof fn way_suits_wider(narrow: Oak, wide: Oak, pose: Pose, way: [Move], goal: Goal) {
-  require is_within(narrow, wide), route.leads_to(narrow, pose, way, goal)
+  require is_within(narrow, wide), ways.leads_to(narrow, pose, way, goal)
 
-  claim route.leads_to(wide, pose, way, goal)
+  claim ways.leads_to(wide, pose, way, goal)
 
   if way.first() is some(move) and narrow.shape.moved(pose, move) is some(next) {
     way_suits_wider(narrow, wide, next, way[1..], goal)
@@ -36,7 +36,7 @@ proof fn way_suits_wider(narrow: Oak, wide: Oak, pose: Pose, way: [Move], goal: 
 
 proof fn step_is_sure(narrow: Oak, wide: Oak, pose: Pose, way: [Move], goal: Goal) {
   require is_within(narrow, wide), narrow.fits(pose), way.size > 0
-  require route.leads_to(narrow, pose, way, goal)
+  require ways.leads_to(narrow, pose, way, goal)
 
   claim wide.fits(pose) and wide.shape.moved(pose, way[0]) is some(next) and wide.fits(next)
 }
@@ -53,10 +53,10 @@ proof fn stays_charted(
 
   claim is_charted(wide, start, pose, trail, places)
 
-  prove every _, place in places { route.can_reach(wide, start, place) } by {
-    prove every plan: route.Plan {
-      if route.leads_to(narrow, start, plan.moves, :place(place)) {
-        route.can_reach(wide, start, place)
+  prove every _, place in places { ways.can_reach(wide, start, place) } by {
+    prove every plan: ways.Plan {
+      if ways.leads_to(narrow, start, plan.moves, :place(place)) {
+        ways.can_reach(wide, start, place)
       }
     } by {
       way_suits_wider(narrow, wide, start, plan.moves, :place(place))
@@ -66,7 +66,7 @@ proof fn stays_charted(
 
 // Whatever the player has done, there's still a way out.
 pub proof fn is_never_trapped(game: Game) {
-  claim route.leads_out(
+  claim ways.leads_out(
     game.puzzle.oak,
     game.pose,
     trails.by_the_start(game.trail, game.puzzle.way_out),
@@ -78,14 +78,14 @@ pub proof fn is_never_trapped(game: Game) {
 
 // Whatever the player has done, the chart shows a way to each named place.
 pub proof fn places_stay_in_reach(game: Game) {
-  claim every _, place in game.places { route.can_reach(game.known_oak(), game.pose, place) }
+  claim every _, place in game.places { ways.can_reach(game.known_oak(), game.pose, place) }
 
   known = game.known_oak()
   start = game.puzzle.start
-  prove every _, place in game.places { route.can_reach(known, game.pose, place) } by {
-    prove every plan: route.Plan {
-      if route.leads_to(known, start, plan.moves, :place(place)) {
-        route.can_reach(known, game.pose, place)
+  prove every _, place in game.places { ways.can_reach(known, game.pose, place) } by {
+    prove every plan: ways.Plan {
+      if ways.leads_to(known, start, plan.moves, :place(place)) {
+        ways.can_reach(known, game.pose, place)
       }
     } by {
       trails.way_by_the_start(known, start, game.pose, game.trail, plan.moves, :place(place))
@@ -107,7 +107,7 @@ pub proof fn walk_is_never_blocked(game: Game, destination: Destination, oak: Oa
   require oak.shape == game.shape(), game.chart.is_true_of(oak)
 
   claim if game.way_to(destination) is some(way) {
-    game.goal_for(destination) is some(goal) and route.leads_to(oak, game.pose, way, goal)
+    game.goal_for(destination) is some(goal) and ways.leads_to(oak, game.pose, way, goal)
   }
 
   if game.way_to(destination) is some(way) and game.goal_for(destination) is some(goal) {

@@ -2,7 +2,7 @@
 import random
 import ./horn { Move, Pose, Reach, Shape, Slot, max_layers, slot_count }
 import ./oak { Oak }
-import ./route
+import ./ways
 
 // The last two columns are about the shortest way out.
 pub table Age | layers: Reach | loose: Size | ridges: Size | min_moves: Int | min_pushes: Int {
@@ -18,15 +18,15 @@ pub type Puzzle {
   pub readonly start: Pose,
   pub readonly way_out: List<Move>,
 }
-  claim @oak.fits(@start) and route.is_shortest_way(@oak, @start, @way_out, :freedom)
+  claim @oak.fits(@start) and ways.is_shortest_way(@oak, @start, @way_out, :freedom)
 
 // Returns none unless the horn fits in the oak and can get out of it.
 pub fn Puzzle.verified(oak: Oak, start: Pose) -> Puzzle? {
   claim if result is some(puzzle) { puzzle.oak == oak and puzzle.start == start }
-  claim if result is none and oak.fits(start) { route.is_trapped(oak, start, Move.all, :freedom) }
+  claim if result is none and oak.fits(start) { ways.has_no_way(oak, start, Move.all, :freedom) }
 
   if start.reach > oak.shape.layer_count or oak.resisting_layer(start) is not none { return none }
-  Puzzle { oak, start, way_out: try route.shortest(oak, start) }
+  Puzzle { oak, start, way_out: try ways.shortest(oak, start) }
 }
 
 // Some horns make poor puzzles whatever the wood, so each gets only this many changes.
@@ -71,14 +71,14 @@ fn Puzzle.misfit(self, age: Age) -> Int {
 }
 
 spec fn Puzzle.every_way_pushes(self) -> Bool {
-  every plan: route.Plan {
-    if route.leads_out(@oak, @start, plan.moves) { plan.moves.has(:push) }
+  every plan: ways.Plan {
+    if ways.leads_out(@oak, @start, plan.moves) { plan.moves.has(:push) }
   }
 }
 
 spec fn Puzzle.every_way_turns_a_layer(self) -> Bool {
-  every plan: route.Plan {
-    if route.leads_out(@oak, @start, plan.moves) { turns_a_layer(@oak.shape, @start, plan.moves) }
+  every plan: ways.Plan {
+    if ways.leads_out(@oak, @start, plan.moves) { turns_a_layer(@oak.shape, @start, plan.moves) }
   }
 }
 
@@ -91,7 +91,7 @@ spec fn turns_a_layer(shape: Shape, pose: Pose, moves: [Move]) -> Bool {
 fn Puzzle.needs_a_push(self) -> Bool {
   claim if result { @every_way_pushes() }
 
-  route.shortest(@oak, @start, [:pull, :left, :right]) is none
+  ways.shortest(@oak, @start, [:pull, :left, :right]) is none
 }
 
 // Whether the horn would be trapped if the loose layers were fixed.
@@ -99,24 +99,24 @@ fn Puzzle.needs_a_loose_layer(self) -> Bool {
   claim if result { @every_way_turns_a_layer() }
 
   fixed = Oak { ..@oak, shape: Shape { ..@oak.shape, is_loose: [false; max_layers] } }
-  prove every plan: route.Plan {
-    if route.leads_out(@oak, @start, plan.moves)
+  prove every plan: ways.Plan {
+    if ways.leads_out(@oak, @start, plan.moves)
         and not turns_a_layer(@oak.shape, @start, plan.moves) {
-      route.is_allowed_way(fixed, @start, Move.all, plan.moves, :freedom)
+      ways.is_allowed_way(fixed, @start, Move.all, plan.moves, :freedom)
     }
   } by {
     still_way_suits_fixed_layers(@oak, fixed, @start, plan.moves)
   }
 
-  route.shortest(fixed, @start) is none
+  ways.shortest(fixed, @start) is none
 }
 
 // A way out that turns no layer is also a way out of the same oak with its layers fixed.
 proof fn still_way_suits_fixed_layers(oak: Oak, fixed: Oak, pose: Pose, moves: [Move]) {
   require fixed == Oak { ..oak, shape: Shape { ..oak.shape, is_loose: [false; max_layers] } }
-  require route.leads_out(oak, pose, moves), not turns_a_layer(oak.shape, pose, moves)
+  require ways.leads_out(oak, pose, moves), not turns_a_layer(oak.shape, pose, moves)
 
-  claim route.leads_out(fixed, pose, moves)
+  claim ways.leads_out(fixed, pose, moves)
 
   if moves.first() is some(move) and oak.shape.moved(pose, move) is some(next) {
     still_way_suits_fixed_layers(oak, fixed, next, moves[1..])

@@ -59,7 +59,7 @@ fn expect_a_good_puzzle(age: Age, number: Size) {
   var pose = copy puzzle.start
   for move in puzzle.way_out { expect puzzle.oak.attempt(edit pose, move) == :gave }
   expect pose.is_free()
-  expect route.shortest(puzzle.oak, puzzle.start, [:pull, :left, :right]) is none
+  expect ways.shortest(puzzle.oak, puzzle.start, [:pull, :left, :right]) is none
   expect not escapes_with_layers_still(puzzle.oak, puzzle.start)
 }
 

@@ -3,7 +3,7 @@ import ./horn { opposite }
 import ./model { Tree }
 import ./oak { Oak }
 import ./puzzle { Puzzle }
-import ./route
+import ./ways
 import ./samples { random_oak, random_start }
 
 // A move that was typed, or a whole walk, with the place where it began.
@@ -169,7 +169,7 @@ fn Player.restart(edit self) {
 // The way that a hint should go by, and whether it should say that the chart shows it. The model
 // finds the chart's way, and the proved search finds the real tree's.
 fn Player.way_to_hint(self) -> (List<Move>, Bool) {
-  shortest = route.shortest(@oak, @session.game.pose) else panic("there's a way out")
+  shortest = ways.shortest(@oak, @session.game.pose) else panic("there's a way out")
   charted = @tree.best_walk(tree => tree.is_free()) else return (shortest, false)
   if charted.steps.size > shortest.size { (shortest, false) } else { (charted.moves(), true) }
 }

@@ -3,7 +3,7 @@
 import ./horn { Move, Pose, opposite }
 import ./oak { Oak }
 import ./puzzle { Puzzle }
-import ./route { Goal }
+import ./ways { Goal }
 
 // How a move came to be made.
 pub type Origin = typed | walk_start | walk_rest
@@ -92,18 +92,11 @@ pub proof fn trail_grows(oak: Oak, start: Pose, pose: Pose, trail: [Step], step:
 pub proof fn trail_leads_here(oak: Oak, pose: Pose, trail: [Step], start: Pose) {
   require oak.fits(pose), retraces(oak, pose, trail, start)
 
-  claim oak.fits(start) and route.leads_to(oak, start, moves_of(trail), :place(pose))
+  claim oak.fits(start) and ways.leads_to(oak, start, moves_of(trail), :place(pose))
 
   if trail.last() is some(last) and oak.shape.moved(pose, opposite(last.move)) is some(before) {
     trail_leads_here(oak, before, trail[..trail.size - 1], start)
-    route.ways_join(
-      oak,
-      start,
-      moves_of(trail[..trail.size - 1]),
-      before,
-      [last.move],
-      :place(pose),
-    )
+    ways.ways_join(oak, start, moves_of(trail[..trail.size - 1]), before, [last.move], :place(pose))
   }
 }
 
@@ -121,9 +114,9 @@ pub proof fn way_by_the_start(
   way: [Move],
   goal: Goal,
 ) {
-  require retraces(oak, pose, trail, start), route.leads_to(oak, start, way, goal)
+  require retraces(oak, pose, trail, start), ways.leads_to(oak, start, way, goal)
 
-  claim route.leads_to(oak, pose, by_the_start(trail, way), goal)
+  claim ways.leads_to(oak, pose, by_the_start(trail, way), goal)
 
   if trail.last() is some(last) and oak.shape.moved(pose, opposite(last.move)) is some(before) {
     way_by_the_start(oak, start, before, trail[..trail.size - 1], way, goal)

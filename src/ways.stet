@@ -1,11 +1,11 @@
-// Ways through an oak, and out of it.
-part route_proof
+// Ways through an oak, and out of it. A way is a series of moves that all succeed.
+part ways_proof
 
 import ./chart { Chart }
 import ./horn { Move, Pose, Shape }
 import ./oak { Oak }
 
-// Where a route has to end. A search for `nowhere` sees every pose that can be reached.
+// Where a way has to end. A search for `nowhere` sees every pose that can be reached.
 pub type Goal = freedom | place(Pose) | untried_on(Chart) | nowhere
 
 pub fn Goal.is_met(self, shape: Shape, pose: Pose) -> Bool {
@@ -17,32 +17,33 @@ pub fn Goal.is_met(self, shape: Shape, pose: Pose) -> Bool {
   }
 }
 
-// Each move of the route succeeds in turn, and they leave the horn at the goal.
-pub spec fn leads_to(oak: Oak, pose: Pose, route: [Move], goal: Goal) -> Bool {
-  move = route.first() else return goal.is_met(oak.shape, pose)
+// Each move of the way succeeds in turn, and they leave the horn at the goal.
+pub spec fn leads_to(oak: Oak, pose: Pose, way: [Move], goal: Goal) -> Bool {
+  move = way.first() else return goal.is_met(oak.shape, pose)
   oak.shape.moved(pose, move) is some(next)
     and oak.fits(next)
-    and leads_to(oak, next, route[1..], goal)
+    and leads_to(oak, next, way[1..], goal)
 }
 
-pub spec fn leads_out(oak: Oak, pose: Pose, route: [Move]) -> Bool {
-  leads_to(oak, pose, route, :freedom)
+pub spec fn leads_out(oak: Oak, pose: Pose, way: [Move]) -> Bool {
+  leads_to(oak, pose, way, :freedom)
 }
 
-// Any list of moves, even one that's too long for code to hold.
+// Any list of moves, even one that's too long for code to hold. With it, a claim can speak of every
+// way that there could be.
 pub spec data Plan { moves: [Move] }
 
 pub spec fn is_allowed_way(
   oak: Oak,
   start: Pose,
   allowed: [Move],
-  route: [Move],
+  way: [Move],
   goal: Goal,
 ) -> Bool {
-  leads_to(oak, start, route, goal) and every move in route { allowed.has(move) }
+  leads_to(oak, start, way, goal) and every move in way { allowed.has(move) }
 }
 
-pub spec fn is_trapped(oak: Oak, start: Pose, allowed: [Move], goal: Goal) -> Bool {
+pub spec fn has_no_way(oak: Oak, start: Pose, allowed: [Move], goal: Goal) -> Bool {
   every plan: Plan { not is_allowed_way(oak, start, allowed, plan.moves, goal) }
 }
 
@@ -53,8 +54,8 @@ pub spec fn takes_at_least(oak: Oak, start: Pose, allowed: [Move], goal: Goal, c
   }
 }
 
-pub spec fn is_shortest_way(oak: Oak, start: Pose, route: [Move], goal: Goal) -> Bool {
-  leads_to(oak, start, route, goal) and takes_at_least(oak, start, Move.all, goal, route.size)
+pub spec fn is_shortest_way(oak: Oak, start: Pose, way: [Move], goal: Goal) -> Bool {
+  leads_to(oak, start, way, goal) and takes_at_least(oak, start, Move.all, goal, way.size)
 }
 
 pub spec fn can_reach(oak: Oak, start: Pose, place: Pose) -> Bool {
@@ -86,32 +87,31 @@ pub proof fn ways_join(
 }
 
 // So someone who follows any part of a hint, and then asks again, still gets out by a shortest way.
-pub proof fn rest_is_shortest(oak: Oak, pose: Pose, route: [Move]) {
-  require is_shortest_way(oak, pose, route, :freedom), route.size > 0
+pub proof fn rest_is_shortest(oak: Oak, pose: Pose, way: [Move]) {
+  require is_shortest_way(oak, pose, way, :freedom), way.size > 0
 
-  claim oak.shape.moved(pose, route[0]) is some(next)
-    and is_shortest_way(oak, next, route[1..], :freedom)
+  claim oak.shape.moved(pose, way[0]) is some(next)
+    and is_shortest_way(oak, next, way[1..], :freedom)
 
-  if oak.shape.moved(pose, route[0]) is some(next) {
+  if oak.shape.moved(pose, way[0]) is some(next) {
     prove every plan: Plan {
-      if leads_out(oak, next, plan.moves) { plan.moves.size >= route.size - 1 }
+      if leads_out(oak, next, plan.moves) { plan.moves.size >= way.size - 1 }
     } by {
-      longer = Plan { moves: [route[0]] + plan.moves }
+      longer = Plan { moves: [way[0]] + plan.moves }
       prove is_allowed_way(oak, pose, Move.all, longer.moves, :freedom)
     }
   }
 }
 
-// Plays the route, to check it. The search is proved to pass, so this only guards a build whose
-// claims haven't been proved.
-fn is_way_to(oak: Oak, start: Pose, route: [Move], goal: Goal) -> Bool {
-  claim if oak.fits(start) { result == leads_to(oak, start, route, goal) }
+// Plays the moves, to check `leads_to` at run time. The search is proved to pass, so this only
+// guards a build whose claims haven't been proved.
+fn passes_replay(oak: Oak, start: Pose, way: [Move], goal: Goal) -> Bool {
+  claim if oak.fits(start) { result == leads_to(oak, start, way, goal) }
 
   var pose = start
-  for done, move in route {
+  for done, move in way {
     invariant if oak.fits(start) {
-      oak.fits(pose)
-        and leads_to(oak, start, route, goal) == leads_to(oak, pose, route[done..], goal)
+      oak.fits(pose) and leads_to(oak, start, way, goal) == leads_to(oak, pose, way[done..], goal)
     }
 
     if oak.attempt(edit pose, move) is not :gave { return false }
@@ -133,17 +133,18 @@ pub fn shortest(
 
   claim never panics
   claim match result {
-    some(route) =>
-      leads_to(oak, start, route, goal) and takes_at_least(oak, start, allowed, goal, route.size)
-    none => is_trapped(oak, start, allowed, goal)
+    some(way) =>
+      leads_to(oak, start, way, goal) and takes_at_least(oak, start, allowed, goal, way.size)
+    none => has_no_way(oak, start, allowed, goal)
   }
 
   seen = search(oak, start, allowed, goal)
   end = try seen.found
-  route = route_to(oak, end, seen.arrived_by, proof_only(start), seen.distances)
-  proof ways_join(oak, start, route, end, [], goal)
-  if not is_way_to(oak, start, route, goal) { panic("the search's route doesn't lead to its goal") }
-  route
+  way = rebuild_way(oak, end, seen.arrived_by, proof_only(start), seen.distances)
+  proof ways_join(oak, start, way, end, [], goal)
+  if not passes_replay(oak, start, way, goal) { panic("the search's way doesn't lead to its goal") }
+
+  way
 }
 
 // Returns the length of a shortest way to each place, or none if there's no way. One search serves
@@ -152,18 +153,20 @@ pub fn distances_to(oak: Oak, start: Pose, places: [Pose]) -> List<Int?> {
   proved require oak.fits(start)
 
   claim result.size == places.size
-  claim every i in 0..places.size { is_answer(oak, start, places[i], result[i]) }
+  claim every i in 0..places.size { is_distance_or_unreachable(oak, start, places[i], result[i]) }
 
   seen = search(oak, start, Move.all, :nowhere)
   var lengths = List<Int?>()
   for done, place in places {
     invariant lengths.size == done
-    invariant every i in 0..done { is_answer(oak, start, places[i], lengths[i]) }
+    invariant every i in 0..done {
+      is_distance_or_unreachable(oak, start, places[i], lengths[i])
+    }
 
     proof no_way_beats_the_search(oak, start, seen.distances, place)
     if seen.arrived_by.has(place) {
-      route = route_to(oak, place, seen.arrived_by, proof_only(start), seen.distances)
-      lengths.push(route.size)
+      way = rebuild_way(oak, place, seen.arrived_by, proof_only(start), seen.distances)
+      lengths.push(way.size)
     } else {
       lengths.push(none)
     }
@@ -172,7 +175,7 @@ pub fn distances_to(oak: Oak, start: Pose, places: [Pose]) -> List<Int?> {
   lengths
 }
 
-pub spec fn is_answer(oak: Oak, start: Pose, place: Pose, length: Int?) -> Bool {
+pub spec fn is_distance_or_unreachable(oak: Oak, start: Pose, place: Pose, length: Int?) -> Bool {
   if length is some(count) {
     is_distance(oak, start, place, count)
   } else {
@@ -192,7 +195,7 @@ fn search(oak: Oak, start: Pose, allowed: [Move], goal: Goal) -> Search {
     some(end) => goal.is_met(oak.shape, end)
       and result.distances.has(end)
       and takes_at_least(oak, start, allowed, goal, distance(result.distances, end))
-    none => is_trapped(oak, start, allowed, goal)
+    none => has_no_way(oak, start, allowed, goal)
       and is_explored(oak, allowed, goal, result.distances, [], none)
       and result.distances.get(start) == 0
   }
@@ -236,7 +239,7 @@ fn search(oak: Oak, start: Pose, allowed: [Move], goal: Goal) -> Search {
 }
 
 // Moves are reversible, so the last move into each pose is enough to find the pose before it.
-fn route_to(
+fn rebuild_way(
   oak: Oak,
   end: Pose,
   arrived_by: Map<Pose, Move?>,
@@ -247,15 +250,15 @@ fn route_to(
 
   claim result.size == distance(distances, end) and leads_to(oak, start, result, :place(end))
 
-  var route = List<Move>(), pose = end
+  var way = List<Move>(), pose = end
   while arrived_by[pose] is some(move) {
     invariant distances.has(pose)
-      and route.size + distance(distances, pose) == distance(distances, end)
-    invariant leads_to(oak, pose, route.reversed(), :place(end))
+      and way.size + distance(distances, pose) == distance(distances, end)
+    invariant leads_to(oak, pose, way.reversed(), :place(end))
 
-    route.push(move)
+    way.push(move)
     pose = oak.shape.moved(pose, horn.opposite(move)) else panic("every move can be reversed")
   }
 
-  route.reversed()
+  way.reversed()
 }

@@ -1,5 +1,5 @@
 // Why the search finds a way whenever there is one, and a shortest one.
-part of route
+part of ways
 
 // For each pose that the search has seen, the number of moves by which it got there.
 type Distances = SpecMap<Pose, Int>
@@ -90,17 +90,17 @@ proof fn way_reaches_level(
   goal: Goal,
   distances: Distances,
   level: Int,
-  route: [Move],
+  way: [Move],
 ) {
   require is_expanded_below(oak, allowed, goal, distances, level), distances.has(pose)
-  require is_allowed_way(oak, pose, allowed, route, goal)
+  require is_allowed_way(oak, pose, allowed, way, goal)
 
-  claim distance(distances, pose) + route.size >= level
+  claim distance(distances, pose) + way.size >= level
 
   if distance(distances, pose) < level
-      and route.first() is some(move)
+      and way.first() is some(move)
       and oak.shape.moved(pose, move) is some(next) {
-    way_reaches_level(oak, next, allowed, goal, distances, level, route[1..])
+    way_reaches_level(oak, next, allowed, goal, distances, level, way[1..])
   }
 }
 
@@ -126,7 +126,7 @@ proof fn none_is_shorter(
 proof fn there_is_no_way(oak: Oak, start: Pose, allowed: [Move], goal: Goal, distances: Distances) {
   require is_explored(oak, allowed, goal, distances, [], none), distances.get(start) == 0
 
-  claim is_trapped(oak, start, allowed, goal)
+  claim has_no_way(oak, start, allowed, goal)
 
   prove every plan: Plan {
     if is_allowed_way(oak, start, allowed, plan.moves, goal) { false }
@@ -136,21 +136,14 @@ proof fn there_is_no_way(oak: Oak, start: Pose, allowed: [Move], goal: Goal, dis
 }
 
 // Once the search has seen all that it can, a way never leaves what it saw, or gets there sooner.
-proof fn way_stays_in_sight(
-  oak: Oak,
-  pose: Pose,
-  distances: Distances,
-  route: [Move],
-  place: Pose,
-) {
+proof fn way_stays_in_sight(oak: Oak, pose: Pose, distances: Distances, way: [Move], place: Pose) {
   require is_explored(oak, Move.all, :nowhere, distances, [], none), distances.has(pose)
-  require leads_to(oak, pose, route, :place(place))
+  require leads_to(oak, pose, way, :place(place))
 
-  claim distances.has(place)
-    and distance(distances, place) <= distance(distances, pose) + route.size
+  claim distances.has(place) and distance(distances, place) <= distance(distances, pose) + way.size
 
-  if route.first() is some(move) and oak.shape.moved(pose, move) is some(next) {
-    way_stays_in_sight(oak, next, distances, route[1..], place)
+  if way.first() is some(move) and oak.shape.moved(pose, move) is some(next) {
+    way_stays_in_sight(oak, next, distances, way[1..], place)
   }
 }
 

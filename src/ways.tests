@@ -39,10 +39,10 @@ test "of equally short ways, it takes the first in the order pull, push, left, r
     == [:push, :left, :left, :left, :left]
 }
 
-test "the check refuses a route that's blocked or stops short" {
+test "the check refuses a way that's blocked or stops short" {
   start = Pose { reach: 2 }
-  expect not is_way_to(detour_oak(), start, [:pull, :pull], :freedom)
-  expect not is_way_to(detour_oak(), start, [:push, :right, :right, :pull, :pull], :freedom)
+  expect not passes_replay(detour_oak(), start, [:pull, :pull], :freedom)
+  expect not passes_replay(detour_oak(), start, [:push, :right, :right, :pull, :pull], :freedom)
 }
 
 // Lists the poses that each number of moves can reach, until that finds no more.
