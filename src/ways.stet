@@ -1,4 +1,5 @@
 // Ways through an oak, and out of it. A way is a series of moves that all succeed.
+// This file has the code, and the terms of its public claims. Every lemma is in ways_proof.stet.
 part ways_proof
 
 import ./chart { Chart }
@@ -69,37 +70,11 @@ pub spec fn is_distance(oak: Oak, start: Pose, place: Pose, count: Int) -> Bool 
   }
 }
 
-pub proof fn ways_join(
-  oak: Oak,
-  start: Pose,
-  first: [Move],
-  middle: Pose,
-  second: [Move],
-  goal: Goal,
-) {
-  require leads_to(oak, start, first, :place(middle)), leads_to(oak, middle, second, goal)
-
-  claim leads_to(oak, start, first + second, goal)
-
-  if first.first() is some(move) and oak.shape.moved(start, move) is some(next) {
-    ways_join(oak, next, first[1..], middle, second, goal)
-  }
-}
-
-// So someone who follows any part of a hint, and then asks again, still gets out by a shortest way.
-pub proof fn rest_is_shortest(oak: Oak, pose: Pose, way: [Move]) {
-  require is_shortest_way(oak, pose, way, :freedom), way.size > 0
-
-  claim oak.shape.moved(pose, way[0]) is some(next)
-    and is_shortest_way(oak, next, way[1..], :freedom)
-
-  if oak.shape.moved(pose, way[0]) is some(next) {
-    prove every plan: Plan {
-      if leads_out(oak, next, plan.moves) { plan.moves.size >= way.size - 1 }
-    } by {
-      longer = Plan { moves: [way[0]] + plan.moves }
-      prove is_allowed_way(oak, pose, Move.all, longer.moves, :freedom)
-    }
+pub spec fn is_distance_or_unreachable(oak: Oak, start: Pose, place: Pose, length: Int?) -> Bool {
+  if length is some(count) {
+    is_distance(oak, start, place, count)
+  } else {
+    not can_reach(oak, start, place)
   }
 }
 
@@ -173,14 +148,6 @@ pub fn distances_to(oak: Oak, start: Pose, places: [Pose]) -> List<Int?> {
   }
 
   lengths
-}
-
-pub spec fn is_distance_or_unreachable(oak: Oak, start: Pose, place: Pose, length: Int?) -> Bool {
-  if length is some(count) {
-    is_distance(oak, start, place, count)
-  } else {
-    not can_reach(oak, start, place)
-  }
 }
 
 // The poses that a search has seen, and the one that met its goal.

@@ -1,5 +1,56 @@
-// Why the search finds a way whenever there is one, and a shortest one.
+// The lemmas behind ways.stet, and the terms that only its proofs use. First come those about any
+// way, and then why the search finds a way whenever there is one, and a shortest one.
 part of ways
+
+pub proof fn ways_join(
+  oak: Oak,
+  start: Pose,
+  first: [Move],
+  middle: Pose,
+  second: [Move],
+  goal: Goal,
+) {
+  require leads_to(oak, start, first, :place(middle)), leads_to(oak, middle, second, goal)
+
+  claim leads_to(oak, start, first + second, goal)
+
+  if first.first() is some(move) and oak.shape.moved(start, move) is some(next) {
+    ways_join(oak, next, first[1..], middle, second, goal)
+  }
+}
+
+// So someone who follows any part of a hint, and then asks again, still gets out by a shortest way.
+pub proof fn rest_is_shortest(oak: Oak, pose: Pose, way: [Move]) {
+  require is_shortest_way(oak, pose, way, :freedom), way.size > 0
+
+  claim oak.shape.moved(pose, way[0]) is some(next)
+    and is_shortest_way(oak, next, way[1..], :freedom)
+
+  if oak.shape.moved(pose, way[0]) is some(next) {
+    prove every plan: Plan {
+      if leads_out(oak, next, plan.moves) { plan.moves.size >= way.size - 1 }
+    } by {
+      longer = Plan { moves: [way[0]] + plan.moves }
+      prove is_allowed_way(oak, pose, Move.all, longer.moves, :freedom)
+    }
+  }
+}
+
+pub proof fn no_way_beats_the_shortest(
+  oak: Oak,
+  start: Pose,
+  best: [Move],
+  other: [Move],
+  goal: Goal,
+) {
+  require is_shortest_way(oak, start, best, goal), leads_to(oak, start, other, goal)
+
+  claim other.size >= best.size
+
+  // `takes_at_least` speaks of every Plan, but the prover only tries the ones that are mentioned.
+  plan = Plan { moves: other }
+  prove is_allowed_way(oak, start, Move.all, plan.moves, goal)
+}
 
 // For each pose that the search has seen, the number of moves by which it got there.
 type Distances = SpecMap<Pose, Int>
@@ -160,20 +211,4 @@ proof fn no_way_beats_the_search(oak: Oak, start: Pose, distances: Distances, pl
   } by {
     way_stays_in_sight(oak, start, distances, plan.moves, place)
   }
-}
-
-pub proof fn no_way_beats_the_shortest(
-  oak: Oak,
-  start: Pose,
-  best: [Move],
-  other: [Move],
-  goal: Goal,
-) {
-  require is_shortest_way(oak, start, best, goal), leads_to(oak, start, other, goal)
-
-  claim other.size >= best.size
-
-  // `takes_at_least` speaks of every Plan, but the prover only tries the ones that are mentioned.
-  plan = Plan { moves: other }
-  prove is_allowed_way(oak, start, Move.all, plan.moves, goal)
 }
