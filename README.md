@@ -25,8 +25,8 @@ With `--number 4`, the line `pull left` gives:
       heartwood  + - - - - - - - - +
     pull: untried   push: open   left: wood at 3   right: untried
 
-`@` is a ridge, `.` a notch, `#` wood and `?` unknown. Each row is a ring around the horn, so its two
-ends join. A row in `( )` is a loose layer, which turns with the horn while a ridge is in it. The
+`@` is a ridge, `.` a notch, `#` wood and `?` unknown. Each row is a ring of eight slots around the
+horn, so its two ends join. A row in `( )` is a loose layer, which turns with the horn while a ridge is in it. The
 last line is what the chart says of each move from here.
 
 Nothing is saved. `quit` and `new` both give up your chart and your names, and neither asks first, so
@@ -61,7 +61,7 @@ it shows only longer ones, which `go out` will still walk. Both kinds count as o
 **Proved**
 
 Moves
-- A pull or a push moves every ridge by one layer, and a twist moves it by one place. A layer turns
+- A pull or a push moves every ridge by one layer, and a twist moves it by one slot. A layer turns
   with the horn exactly when it's loose and has a ridge in it.
 - A move succeeds exactly when every ridge has room, except that you can't pull a free horn, or push
   into the heartwood. No ridge is ever inside solid wood.

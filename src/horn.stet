@@ -3,7 +3,7 @@
 pub const slot_count = 8
 pub const max_layers = 12
 
-// One of the places around the horn where a ridge or a notch can be.
+// One of the positions around the horn where a ridge or a notch can be.
 pub type Slot = Int where 0 <= it < slot_count
 
 // A layer of wood, counted from 0 at the bark.
@@ -21,7 +21,7 @@ pub table opposite(move: Move) -> Move {
   :right => :left
 }
 
-// All that a move can change.
+// All that a move can change. The player calls it a place.
 pub data Pose {
   reach: Reach,                                 // how many layers the horn is in
   twist: Slot = 0,                              // how far the horn has turned to the right

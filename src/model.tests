@@ -1,5 +1,5 @@
-// A model of the tree as a carpenter would build it. Each ridge has its own place, and a loose
-// layer's ring of wood really is turned, along with what's known of it.
+// A model of the tree as a carpenter would build it. Each ridge has its own layer and slot, and a
+// loose layer's ring of wood really is turned, along with what's known of it.
 import ./chart { Mark }
 import ./horn { Move }
 import ./oak { Feel, Oak }

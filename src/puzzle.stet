@@ -149,9 +149,9 @@ fn easy_puzzle(age: Age, edit rng: random.Rng) -> Puzzle {
 fn random_shape(age: Age, edit rng: random.Rng) -> Shape {
   // The tip always has a ridge, so the horn isn't free until its last ridge is.
   var ridges: List<Slot?> = List.filled(age.layers - 1, none)
-  places = [0] + rng.sample(List.filled_by(age.layers - 2, i => i + 1), age.ridges - 1)
+  spots_from_tip = [0] + rng.sample(List.filled_by(age.layers - 2, i => i + 1), age.ridges - 1)
   slots = rng.sample(List.filled_by(slot_count, slot => slot), age.ridges)
-  for i, place in places { ridges[place] = slots[i] }
+  for i, from_tip in spots_from_tip { ridges[from_tip] = slots[i] }
 
   var is_loose = [false; max_layers]
   for layer in rng.sample(List.filled_by(age.layers - 1, i => i + 1), age.loose) {

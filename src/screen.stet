@@ -8,7 +8,7 @@ pub const legend = "@ ridge   . notch   # wood   ? unknown   ( ) loose layer"
 // Players count depths from 1, at the bark.
 pub fn depth_name(layer: Layer) -> Text { "depth {layer + 1}" }
 
-// Returns the character that a row has for this place around the horn.
+// Returns the character that a row has for this slot around the horn.
 spec fn symbol_at(line: [u8], column: Int) -> u8? { line.get(15 + 2 * column) }
 
 spec fn is_framed(line: [u8], label: [u8], left_edge: [u8], right_edge: [u8]) -> Bool {
@@ -18,7 +18,7 @@ spec fn is_framed(line: [u8], label: [u8], left_edge: [u8], right_edge: [u8]) ->
     and line[31..] == right_edge
 }
 
-// Each place in the row shows the ridge that's there, or else the mark that has turned to there.
+// Each slot in the row shows the ridge that's there, or else the mark that has turned to there.
 spec fn shows_layer(line: [u8], game: Game, layer: Layer) -> Bool {
   is_loose = game.shape().is_loose[layer]
   is_framed(
