@@ -1,31 +1,21 @@
 import random
 import ./model { Tree }
-import ./samples { detour_oak, random_oak, random_start }
-
-fn game_in(oak: Oak, start: Pose) -> Game {
-  Game(Puzzle.verified(oak, start) else panic("the sample has a way out"))
-}
-
-fn random_game(edit rng: random.Rng) -> Game {
-  loop {
-    if Puzzle.verified(random_oak(edit rng), random_start) is some(puzzle) { return Game(puzzle) }
-  }
-}
+import ./samples { detour_oak, game_in, random_puzzle }
 
 test "a hint may call for pushing deeper first" {
-  var game = game_in(detour_oak(), Pose { reach: 2 })
+  var game = game_in(detour_oak(), reach: 2)
   expect game.hint().way_out.first() == :push and game.hints == 1
 }
 
 test "undo skips blocked attempts, and stops at the start" {
-  var game = game_in(detour_oak(), Pose { reach: 2 })
+  var game = game_in(detour_oak(), reach: 2)
   expect game.attempt(:push) == :gave and game.attempt(:left) == :resisted(2)
   expect game.undo() == :move(:pull) and game.undo() is none
   expect game.pose == Pose { reach: 2 } and game.bumps == 1
 }
 
 test "undo takes back a whole walk, once the moves after it are undone" {
-  var game = game_in(detour_oak(), Pose { reach: 2 })
+  var game = game_in(detour_oak(), reach: 2)
   game.name_place("home")
   for move in [Move.push, :right] { expect game.attempt(move) == :gave }
   game.name_place("deep")
@@ -41,7 +31,7 @@ test "undo takes back a whole walk, once the moves after it are undone" {
 }
 
 test "typed moves aren't taken for a walk that was undone or restarted" {
-  var game = game_in(detour_oak(), Pose { reach: 2 })
+  var game = game_in(detour_oak(), reach: 2)
   for move in [Move.push, :right] { expect game.attempt(move) == :gave }
   game.name_place("deep")
   game.restart()
@@ -52,7 +42,7 @@ test "typed moves aren't taken for a walk that was undone or restarted" {
 }
 
 test "after any wandering, each hint is one move nearer to freedom" (seed: u32, moves: List<Move>) {
-  var rng = random.new(seed), game = random_game(edit rng)
+  var rng = random.new(seed), game = Game(random_puzzle(edit rng))
   for move in moves { _ = game.attempt(move) }
   for left in reverse 1..=game.hint().way_out.size {
     way_out = game.hint().way_out
@@ -63,7 +53,7 @@ test "after any wandering, each hint is one move nearer to freedom" (seed: u32, 
 }
 
 test "the game feels and charts as the model does" (seed: u32) {
-  var rng = random.new(seed), game = random_game(edit rng)
+  var rng = random.new(seed), game = Game(random_puzzle(edit rng))
   var tree = Tree(game.puzzle.oak, game.pose.reach)
   for _ in 0..200 {
     if rng.chance(0.2) and game.undo() is some(:move(back)) {

@@ -1,7 +1,9 @@
-// Small oaks for the tests.
+// Small oaks for the tests, and games in them.
 import random
-import ./horn { Pose, Slot, max_layers, slot_count }
+import ./game { Game }
+import ./horn { Pose, Reach, Slot, max_layers, slot_count }
 import ./oak { Oak }
+import ./puzzle { Puzzle }
 
 // Each row is a layer, from the bark down, with . for a notch and # for wood. A row that ends in ~
 // is loose.
@@ -23,6 +25,10 @@ pub fn loose_oak() -> Oak {
   drawn_oak([0, none, 4], ["#.#...##", ".#######~", "..######"])
 }
 
+pub fn game_in(oak: Oak, reach: Reach) -> Game {
+  Game(Puzzle.verified(oak, Pose { reach }) else panic("the sample has a way out"))
+}
+
 pub const random_start = Pose { reach: 4 }
 
 // Returns an oak that random_start fits, and that may have no way out.
@@ -35,4 +41,11 @@ pub fn random_oak(edit rng: random.Rng) -> Oak {
   }
 
   oak
+}
+
+// Draws random oaks until one has a way out.
+pub fn random_puzzle(edit rng: random.Rng) -> Puzzle {
+  loop {
+    if Puzzle.verified(random_oak(edit rng), random_start) is some(found) { return found }
+  }
 }

@@ -1,9 +1,7 @@
-import ./puzzle { Puzzle }
-import ./samples { loose_oak }
+import ./samples { game_in, loose_oak }
 
 fn screen_after(moves: [Move]) -> Text {
-  puzzle = Puzzle.verified(loose_oak(), horn.Pose { reach: 3 }) else panic("it has a way out")
-  var game = Game(puzzle)
+  var game = game_in(loose_oak(), reach: 3)
   for move in moves { _ = game.attempt(move) }
   draw(game).join("\n")
 }

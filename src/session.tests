@@ -4,7 +4,7 @@ import ./model { Tree }
 import ./oak { Oak }
 import ./puzzle { Puzzle }
 import ./ways
-import ./samples { random_oak, random_start }
+import ./samples { random_puzzle }
 
 // A move that was typed, or a whole walk, with the place where it began.
 data Leg { moves: List<Move>, is_walk: Bool, began_at: List<Int> }
@@ -38,8 +38,7 @@ fn Player.new(given: Puzzle) -> Player {
 fn Player.move_count(self) -> Int { @legs.sum(leg => leg.moves.size) }
 
 fn Player.say(edit self, line: Str) -> List<Text> {
-  order = command.parse(line) catch _ { panic("the player makes no mistakes") }
-  @session.respond(order) else panic("the player doesn't quit")
+  @session.answer(line) else panic("the player doesn't quit")
 }
 
 // The chart is all that follows a reply's empty line.
@@ -178,7 +177,7 @@ fn Player.way_to_hint(self) -> (List<Move>, Bool) {
 fn Player.follow_hint(edit self) -> Int {
   told = @say("hint")[0]
   if @tree.is_free() {
-    expect not told.starts_with("Hint: ")
+    expect told == "The unicorn is free, and needs no hints."
     return 0
   }
 
@@ -250,10 +249,8 @@ test "every chart and score that's printed is the model's, at each age" {
 test "so are they in an oak of random notches and loose layers" (seed: u32) {
   set_time_limit(120s)
   var rng = random.new(seed)
-  loop {
-    given = Puzzle.verified(random_oak(edit rng), random_start) else continue
-    return expect_to_match_the_model(given, edit rng)
-  }
+  given = random_puzzle(edit rng)
+  expect_to_match_the_model(given, edit rng)
 }
 
 test "go untried leads a player over all that can be charted, and then go out is a shortest way" {

@@ -1,5 +1,4 @@
-import ./puzzle { Puzzle }
-import ./samples { drawn_oak, loose_oak }
+import ./samples { drawn_oak, game_in, loose_oak }
 
 fn uncharted_hint(way_out: [Move]) -> Text { hint(Hint { way_out, is_on_chart: false }) }
 
@@ -18,7 +17,7 @@ test "a hint says when the chart shows the way, unless the unicorn is free" {
 
 test "each attempt is told, with the loose layers that it turned" {
   oak = drawn_oak([0, 0, 0], List.filled(3, ".#######~"))
-  var game = Game(Puzzle.verified(oak, horn.Pose { reach: 3 }) else panic("it has a way out"))
+  var game = game_in(oak, reach: 3)
   var told = List<Text>()
   for move in [
     Move.push,
@@ -55,15 +54,14 @@ test "each attempt is told, with the loose layers that it turned" {
 }
 
 test "a loose layer between two ridges isn't said to turn" {
-  var game =
-    Game(Puzzle.verified(loose_oak(), horn.Pose { reach: 3 }) else panic("it has a way out"))
+  var game = game_in(loose_oak(), reach: 3)
   feel = game.attempt(:right)
   expect attempt(game, :right, feel) == "You twist right, and the horn turns."
 }
 
 test "freedom is told with the score" {
   oak = drawn_oak([0], ["..######"])
-  var game = Game(Puzzle.verified(oak, horn.Pose { reach: 1 }) else panic("it has a way out"))
+  var game = game_in(oak, reach: 1)
   for move in [Move.left, :right, :pull] { _ = game.attempt(move) }
   expect freedom(game)[1] == "Your way out took 2 moves, and the shortest takes 1."
   expect freedom(game)[2] == "You met solid wood 1 time, and took 0 hints."
