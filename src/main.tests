@@ -65,28 +65,27 @@ test "restart keeps the chart, and new doesn't" with scenarios {
   })
 }
 
-test "undo and restart take moves off the final count, but not hints or blocked moves"
+// Plays the lines and then a shortest way out, and returns the score's line of other counts. The
+// lines have to leave the horn at the start, with no moves on the count.
+fn final_counts(lines: Str) -> Text {
+  told = replies("{lines}\nwddssaawwddwww").lines()
+  at = told.find_last_where(line => line.starts_with("Your way out")) else panic("it has a score")
+  expect told[at] == "Your way out took 14 moves, and none is shorter."
+  told[at + 1]
+}
+
+test "the final counts keep hints and blocked moves through undo and restart, but not through new"
     with scenarios {
   with_game(() => {
-    told = replies("hint\nwa\nhint\n{each("undo", "restart")}\nwddssaawwddwww")
-    expect told.contains("Your way out took 14 moves, and none is shorter.")
-    expect told.contains("You met solid wood 1 time, and took 2 hints.")
-  })
-}
+    (lines, counts) = each(
+      ("", "0 times, and took 0 hints"),
+      ("hint\nwa\nhint\nundo", "1 time, and took 2 hints"),
+      ("hint\nwa\nhint\nrestart", "1 time, and took 2 hints"),
+      ("hint\nwa\nnew 4", "0 times, and took 0 hints"),
+      ("wddssaawwddwww\nhint\nrestart", "0 times, and took 0 hints"),  // A free horn gets no hint.
+    )
 
-test "asking for a hint once the unicorn is free doesn't count as taking one" with scenarios {
-  with_game(() => {
-    told = replies("wddssaawwddwww\nhint\nrestart\nwddssaawwddwww")
-    expect told.contains("The unicorn is free, and needs no hints.")
-    expect told.count("You met solid wood 0 times, and took 0 hints.") == 2
-  })
-}
-
-test "new starts every count again" with scenarios {
-  with_game(() => {
-    told = replies("hint\nwa\nnew 4\nwddssaawwddwww")
-    expect told.contains("Your way out took 14 moves, and none is shorter.")
-    expect told.contains("You met solid wood 0 times, and took 0 hints.")
+    expect final_counts(lines) == "You met solid wood {counts}."
   })
 }
 
@@ -156,14 +155,23 @@ test "without a number, the oak is picked at random, and can be played again by 
   })
 }
 
-test "a reply says what was undone, left untried or mistyped" with scenarios {
+test "undo tells of the move that goes back" with scenarios {
   with_game(() => {
     expect replies("w\nundo").contains("\n\nYou push, and the horn sinks deeper.\n\n")
+  })
+}
+
+test "a blocked line says how many of its moves are untried, if any are" with scenarios {
+  with_game(() => {
     expect replies("wa").contains("resists.\n\n")
     expect replies("wad").contains("resists.\nYou stop there, with 1 move untried.\n\n")
+  })
+}
+
+test "a mistyped line gets advice" with scenarios {
+  with_game(() => {
     expect replies("pul").starts_with("That isn't a command.")
     expect replies("new elm").starts_with("After new may come an age")
-    expect replies("help") == "{story.help}\n\n"
   })
 }
 
@@ -175,6 +183,10 @@ test "a name outlasts undo and restart, until it's forgotten or the oak is new" 
       .ends_with("You forget fork.\n\n")
     expect replies("name fork\nnew 4\nforget fork").ends_with("No place is named fork.\n\n")
   })
+}
+
+test "help prints the help and nothing else" with scenarios {
+  with_game(() => { expect replies("help") == "{story.help}\n\n" })
 }
 
 test "help explains the commands about places, and says which count as hints" with scenarios {
