@@ -6,8 +6,8 @@ import ./horn { Move, Pose, Shape }
 import ./oak { Feel, Oak }
 import ./place { Destination, Name }
 import ./puzzle { Puzzle }
-import ./ways { Goal }
 import ./trails { Step }
+import ./ways { Goal }
 
 // The moves by which `undo` went back.
 pub type Undone = move(Move) | walk(List<Move>)
@@ -119,12 +119,13 @@ pub fn Game.undo(edit self) -> Undone? {
   claim never panics
   claim identical(self, Game { ..old self, pose: @pose, trail: @trail })
   claim trails.drops_last_leg(old @trail, @trail)
+  claim (result is none) == (old @trail).is_empty()
   claim (result is some(:move(_))) == ((old @trail).last()?.origin == :typed)
   claim match result {
     some(:move(back)) => trails.is_reversal([back], old @trail, @trail.size)
       and @shape().moved(old @pose, back) == @pose
     some(:walk(way_back)) => trails.is_reversal(way_back, old @trail, @trail.size)
-    none => (old @trail).is_empty() and @pose == old @pose
+    none => @pose == old @pose
   }
 
   leg_start = try @trail.find_last_where(step => step.origin is not :walk_rest)
@@ -134,9 +135,6 @@ pub fn Game.undo(edit self) -> Undone? {
 
   var way_back = List<Move>()
   while @trail.size > leg_start {
-    invariant leg_start <= @trail.size <= (old @trail).size
-      and @trail == (old @trail)[..@trail.size]
-
     way_back.push(trails.step_back(@puzzle, edit @pose, edit @trail))
   }
 
@@ -210,6 +208,7 @@ pub fn Game.walk(edit self, destination: Destination) -> List<Move>? {
   spec goal = @goal_for(destination) else Goal.nowhere
   if destination is :untried | :out { @hints += 1 }
   for done, move in way {
+    // A walk stays within what the chart shows, which is why the real oak can't block it.
     invariant known.fits(@pose) and trails.retraces(known, @pose, @trail, @puzzle.start)
 
     step = Step { move, origin: if done == 0 { :walk_start } else { :walk_rest } }

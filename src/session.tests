@@ -3,8 +3,8 @@ import ./horn { opposite }
 import ./model { Tree }
 import ./oak { Oak }
 import ./puzzle { Puzzle }
-import ./ways
 import ./samples { random_puzzle }
+import ./ways
 
 // A move that was typed, or a whole walk, with the place where it began.
 data Leg { moves: List<Move>, is_walk: Bool, began_at: List<Int> }

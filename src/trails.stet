@@ -74,9 +74,6 @@ pub proof fn walk_is_one_leg(trail: [Step], way: [Move], after: [Step]) {
   require way.size > 0, drops_last_leg(trail + walked(way), after)
 
   claim after == trail
-
-  prove (trail + walked(way))[trail.size].origin is :walk_start
-  prove after.size == trail.size
 }
 
 pub proof fn trail_grows(oak: Oak, start: Pose, pose: Pose, trail: [Step], step: Step, next: Pose) {

@@ -46,10 +46,6 @@ pub proof fn no_way_beats_the_shortest(
   require is_shortest_way(oak, start, best, goal), leads_to(oak, start, other, goal)
 
   claim other.size >= best.size
-
-  // `takes_at_least` speaks of every Plan, but the prover only tries the ones that are mentioned.
-  plan = Plan { moves: other }
-  prove is_allowed_way(oak, start, Move.all, plan.moves, goal)
 }
 
 // For each pose that the search has seen, the number of moves by which it got there.
