@@ -1,17 +1,52 @@
 # The Unicorn and the Oak
 
-A disentangling puzzle for the terminal. A unicorn's horn is stuck in an oak, and each of its ridges
-needs a hidden notch to pass through a layer of wood. You pull, push and twist, and feel only which
-depth resists. A chart keeps what you've learned, and there are hints.
+This is a disentangling puzzle for the terminal. A unicorn's horn is stuck in an oak, and you have to
+ease it out. The horn has ridges, and each ridge needs a notch to pass through a layer of wood. You
+can see the ridges and the layers, but the notches are hidden. You pull, push and twist, and feel
+only which depth resists. A chart keeps what you've learned, and you can ask for hints.
+
+## Building and starting
+You need the Stet toolchain. Run these from the top of the project:
 
     stet build
-    tmp/main                            # a young oak, picked at random
-    tmp/main --age ancient --number 7   # young, old or ancient; a number always gives the same oak
+    tmp/main
 
-## Playing
-Type `pull`, `push`, `left` or `right`, or their keys `w`, `s`, `a` and `d`. A line may hold several
-moves. The other commands are `hint`, `undo`, `restart`, `chart`, `new`, `help` and `quit`.
-With `--number 4`, the line `pull left` gives:
+That starts a young oak, picked at random. To choose an oak, give its age and its number, as in
+`tmp/main --age ancient --number 7`. The same age and number always give the same oak.
+
+Older oaks are deeper, and take longer to get out of:
+
+| Age     | Layers | Loose layers | Ridges | Moves in the shortest way out |
+|---------|--------|--------------|--------|-------------------------------|
+| young   | 5      | 1            | 2      | 12 to 16                      |
+| old     | 7      | 2            | 3      | 22 to 29                      |
+| ancient | 10     | 3            | 4      | 40 to 53                      |
+
+At every age, you'll have to push deeper at some point, and to turn a loose layer.
+
+## An example
+This command types two lines for you, `pull left` and then `hint`:
+
+    printf 'pull left\nhint\n' | tmp/main --number 4
+
+It prints:
+
+    THE UNICORN AND THE OAK
+
+    A unicorn has charged an oak, and is stuck fast. Ease its horn out.
+    Each ridge on the horn needs a notch to pass through, and the notches are hidden.
+    Type pull, push, left or right (or w, s, a, d), or else hint, help or quit.
+
+    This is young oak 4. Its shortest way out takes 14 moves.
+    @ ridge   . notch   # wood   ? unknown   ( ) loose layer
+
+        depth 1  | @ ? ? ? ? ? ? ? |
+        depth 2  ( ? ? ? ? ? ? ? ? )
+        depth 3  | ? ? ? ? ? ? ? ? |
+        depth 4  | ? ? ? ? ? ? @ ? |
+        depth 5  | ? ? ? ? ? ? ? ? |
+      heartwood  + - - - - - - - - +
+    pull: untried   push: untried   left: untried   right: untried
 
     You pull, and the horn slides out a little.
     You twist left, but depth 3 resists.
@@ -25,116 +60,76 @@ With `--number 4`, the line `pull left` gives:
       heartwood  + - - - - - - - - +
     pull: untried   push: open   left: wood at 3   right: untried
 
-`@` is a ridge, `.` a notch, `#` wood and `?` unknown. Each row is a ring of eight slots around the
-horn, so its two ends join. A row in `( )` is a loose layer, which turns with the horn while a ridge is in it. The
-last line is what the chart says of each move from here.
+    Hint: twist right twice. Freedom is 13 moves away.
 
-Nothing is saved. `quit` and `new` both give up your chart and your names, and neither asks first, so
-each has to be typed in full. A `q` by itself only tells you how to leave.
+Each row of the chart is a ring of eight slots around the horn, so its two ends join. `@` is a ridge,
+`.` is a notch, `#` is wood and `?` is unknown. A row in `( )` is a loose layer, which turns with the
+horn while a ridge is in it, and then stays as it was left. The last line is what the chart says of
+each move from here.
 
-### Names and walks
-A place is the horn's depth and twist, together with how every loose layer is turned. The game can
-walk you to one, by as few moves as it can of those that the chart calls open. Each of these stands
-alone on its line:
+## Playing
+Type `pull`, `push`, `left` or `right`, or their keys `w`, `s`, `a` and `d`. A move succeeds only if
+every ridge has room. If it's blocked, nothing moves, and you feel the shallowest depth that resists.
+A line may hold several moves, and they stop at the first that fails or frees the horn. Once the
+unicorn is free, your score tells how many moves you made, how often you met wood, and how many hints
+you took.
 
-    name fork     name the place where you are, in 1 to 20 letters
-    forget fork   drop the name
-    places        list the names, and how far away each place is
-    go fork       walk there
-    go untried    walk to the nearest place that has an untried move
-    go out        walk to freedom, if the chart shows a way
+Each of the other commands stands alone on its line:
 
-A walk's moves count as typed ones do, and `undo` takes back the whole walk. `go untried` and `go out`
-each count as one hint if they make a move.
+| Command              | What it does                                                          |
+|----------------------|-----------------------------------------------------------------------|
+| `hint`               | Tells you how a shortest way out begins, and how long it is.          |
+| `undo`               | Takes back your last move, or the whole walk if that move ended one.  |
+| `restart`            | Goes back to the start of this oak.                                   |
+| `chart`              | Shows the chart again.                                                |
+| `name fork`          | Gives the name "fork" to the place where you are.                     |
+| `forget fork`        | Drops that name.                                                      |
+| `places`             | Lists your names in alphabetical order, with how far away each is.    |
+| `go fork`            | Walks to the place that has that name.                                |
+| `go untried`         | Walks to the nearest place that has an untried move.                  |
+| `go out`             | Walks to freedom, if the chart shows a way.                           |
+| `new [AGE] [NUMBER]` | Starts another oak, of the same age unless you give one.              |
+| `help`               | Explains the game, and lists the commands and their short forms.      |
+| `quit`               | Leaves the game.                                                      |
 
-### Hints
-A hint gives the first move of a shortest way out, how many times in a row to make it, and the moves
-left. When your chart already shows such a way, the hint goes by the one that `go out` would walk, and
-says so:
+A place is the horn's depth and twist, together with how every loose layer is turned. A walk takes you
+to one by as few moves as it can of those that the chart calls open. Its moves count as typed ones do,
+and `go untried` and `go out` each count as one hint if they make a move.
 
-    Hint: twist left once. Freedom is 13 moves away. Your chart shows the way.
+A hint gives the first move of a shortest way out, and how many times in a row to make it. If your
+chart already shows a way that short, the hint goes by the one that `go out` would walk, and adds "Your
+chart shows the way." Otherwise the hint comes from the real tree, and `go out` either finds no way
+or walks a longer one. Both kinds count as one hint.
 
-Without that last sentence, the hint comes from the real tree. Either your chart shows no way out, or
-it shows only longer ones, which `go out` will still walk. Both kinds count as one hint.
+`undo` and `restart` take moves off your score, but keep your chart, your names and the other two
+counts. Nothing is saved, so `new` and `quit` give all of those up, even if you come back to the same
+oak. Neither asks first, and each has to be typed in full.
 
-## How sure it is
-**Proved**
+## What is proved and what is only tested
+`stet prove` proves these for every oak and every game:
 
-Moves
-- A pull or a push moves every ridge by one layer, and a twist moves it by one slot. A layer turns
-  with the horn exactly when it's loose and has a ridge in it.
-- A move succeeds exactly when every ridge has room, except that you can't pull a free horn, or push
-  into the heartwood. No ridge is ever inside solid wood.
-- A blocked move changes nothing in the tree.
-- The opposite of a successful move succeeds, and puts everything back.
-- A line's moves are made in order, and stop early only at one that fails or frees the horn.
+- A move succeeds exactly when every ridge has room, except that you can't pull a free horn or push
+  into the heartwood. A blocked move changes nothing in the tree, and any other can be reversed.
+- There's a way out from wherever you are. Each oak has the layers and the length of way out that the
+  table of ages gives, and can't be escaped without a push or without turning a loose layer.
+- The chart holds all that you've felt and nothing more, and each layer's row shows it truly.
+- A hint goes by a shortest way out, which is the chart's if that's as short. It moves nothing, and
+  leaves your chart and your names alone.
+- A walk is never blocked, gives nothing away, and is as short as the chart allows. You can walk back
+  to any place that you've named, and undoing a walk puts the horn and the loose layers back.
+- Moves, meetings with wood and hints are counted as described above.
+- Only `quit` is taken as leaving, only a correctly typed `new` can take your chart away, and a `q`
+  typed by mistake changes nothing.
 
-Oaks
-- No moves can trap the unicorn: there's a way out from wherever you are.
-- An oak has the number of layers that NOTES.md gives for its age, and its shortest way out is in the
-  range given there. Every way out from the start has a push, and turns a loose layer.
+These are only tested, by `stet test --scripts`:
 
-The chart
-- The chart is true of the oak. It holds all that you've felt, and nothing more.
-- It never loses a mark, and only an attempted move adds one.
-- A move that the chart calls open or blocked really is. A move is called untried only if the marks
-  can't tell.
-- When the chart is drawn, each layer's row shows its depth, its ridge and its latest marks, turned as
-  the layer is. So no `.` or `#` is a guess or gives anything away.
+- The game reads your other commands and its options correctly, and a line of moves stops once the
+  horn is free.
+- It prints the right words and numbers, including those of hints, walks, the score and the rest of
+  the chart.
+- It doesn't crash or hang, and it keeps reading until you quit or the input ends.
+- Each oak has its age's ridges and loose layers, and a number gives the oak that it always has.
+- Of two equally short walks, it takes the one that NOTES.md describes.
+- Walks, hints and `places` are fast, even with 1,000 names in an ancient oak.
 
-Hints
-- A hint goes by a shortest way out, so following hints gets you out in as few moves as are possible
-  from where you are.
-- If the way that `go out` would walk is a shortest way out, the hint goes by that very way. Otherwise
-  it comes from the real tree.
-- A hint moves nothing, and leaves the chart and the names as they were.
-
-Names and walks
-- A walk ends where you asked, by as few moves as it can of those that the chart calls open. You stay
-  put only if you're there already, or the chart shows no way.
-- A walk is never blocked, leaves the chart as it was, and is the same in any oak that fits the chart.
-- The chart always shows a way to each place that you've named. `places` has each name once, in
-  alphabetical order, with the length of the walk there.
-- Only `name`, `forget` and `new` change the names. `name` and `forget` change just the one you give.
-- When the last move on the count ends a walk, `undo` takes back that whole walk. The horn and every
-  loose layer are then as they were before it.
-
-The score
-- Three things are counted, once each: moves that succeed, whether typed or walked, moves that a layer
-  resists, and hints. A `go untried` or a `go out` that makes a move counts as one hint.
-- `undo` and `restart` take moves off the count, but keep the other two counts and the chart. `new`
-  starts all three counts again.
-
-Leaving
-- The game takes a line as a request to leave exactly when it has only `quit`. Working out which
-  command a line is can't crash it.
-- No line takes a mark off the chart, except a well-formed `new`.
-- A line that has only `q` changes nothing: not your place, your chart, your names, your counts, or
-  what `undo` would take back.
-
-These proofs cover what the game does and works out. Of what it prints, they cover just the layers'
-rows on the chart, up to the point where `main` writes them out. They say nothing of time or memory, or
-of whether a search or the growing of an oak comes to an end.
-
-**Checked on every call**
-- Each oak's way out is also played through before you're given that oak, and so is each hint's.
-  A walk is first played through on what the chart shows. That check is proved never to fail.
-
-**Only tested**
-- Reading the commands and names that you type, beyond what's under Leaving, and that a line of moves
-  does stop once the horn is free.
-- That `main` goes on reading lines until `quit` or the end of input, and that carrying out a command
-  never crashes the game.
-- The rest of what's printed. That includes the chart's last line, its rows for the open air and the
-  heartwood, the score, the list of places, a walk's keys, the reply to `q`, and the move and numbers in
-  a hint. It also includes saying "Your chart shows the way" for just the hints that go by the chart.
-- Which of two equally short walks is taken.
-- That growing an oak and searching it come to an end, and that it has its age's numbers of ridges
-  and loose layers.
-- That a number gives the oak that it always has, and that `--age`, `--number` and `new` lead to it.
-  Four oaks are compared in full, and 72 by the length of their ways out.
-- That walks, hints and `places` are fast. A script has 1,000 names in an ancient oak that's charted
-  as far as it can be, where `places` takes about 10 ms.
-
-The tests play whole games at each age beside a separate model of the tree, which has its own search.
-They compare every chart, score, walk and list of places, and every hint that goes by the chart.
+The tests also play whole games at each age beside a separate model of the tree, and compare the two.

@@ -35,7 +35,7 @@ const changes_per_horn = 400
 // Starts from an oak that the horn can be pulled straight out of, and moves its notches one at a
 // time. A change is kept if there's still a way out, and it suits the age no worse.
 pub fn grow(age: Age, number: Size) -> Puzzle {
-  // These numbers are from NOTES.md, so that a slip in the table of ages can't change them too.
+  // These numbers are from README.md, so that a slip in the table of ages can't change them too.
   claim match age {
     :young => result.oak.shape.layer_count == 5 and 12 <= result.way_out.size <= 16
     :old => result.oak.shape.layer_count == 7 and 22 <= result.way_out.size <= 29

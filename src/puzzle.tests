@@ -1,6 +1,6 @@
 import ./samples { detour_oak, drawn_oak }
 
-// These numbers are from NOTES.md, and mustn't be read from the table of ages that they check.
+// These numbers are from README.md, and mustn't be read from the table of ages that they check.
 data Promise { layers: Int, loose: Int, ridges: Int, min_moves: Int, max_moves: Int }
 
 table promised(age: Age) -> Promise {
@@ -9,12 +9,12 @@ table promised(age: Age) -> Promise {
   :ancient => Promise { layers: 10, loose: 3, ridges: 4, min_moves: 40, max_moves: 53 }
 }
 
-test "each age asks for the moves that the notes promise" {
+test "each age asks for the moves that README.md promises" {
   age = each(Age.all)
   expect age.min_moves == promised(age).min_moves and age.max_moves() == promised(age).max_moves
 }
 
-// The notes give no numbers for these, but other ones would give other oaks.
+// README.md gives no numbers for these, but other ones would give other oaks.
 expect Age.all.map(age => age.min_pushes) == [1, 3, 6]
 
 // Tries every move from every pose, apart from those that would turn a layer.

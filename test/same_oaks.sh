@@ -1,5 +1,5 @@
 #!/bin/bash
-# A number always gives the same oak, and its shortest way out is as long as NOTES.md says.
+# A number always gives the same oak, and its shortest way out is as long as README.md says.
 # The lengths are from the first version. They tell many more oaks apart than the tests can draw.
 set -e
 
